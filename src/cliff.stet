@@ -1,0 +1,209 @@
+// The rock: a hard cap on top of soft layers, and what falling water does to them.
+//
+// The soft rock near a cap block holds it up, and each spot of it that does so is called a prop.
+// Water that pours over a block wears its props away, and it falls when the last of them has gone.
+import ./grid { Spot, steps_between, width }
+
+// How much water a boulder takes to grind down.
+pub const boulder_mass = 72
+
+// A stream grinds no more than this from a boulder in one turn, however large it is. That's why the
+// main current is wasted on rubble.
+pub const max_grinding = 3
+
+// How many steps a cap block can be from soft rock and still stand.
+pub type Limit = Int where 1 <= it <= 3
+
+pub type Mass = Int where 1 <= it <= boulder_mass
+
+// What has become of the cap at one spot. A boulder lies where its block fell, and ends as gravel.
+// The river's mouth was open before the game began.
+pub type Cap = standing | boulder(Mass) | gravel | mouth
+
+// Water that pours over the block at `ledge`, and lands at `pool`.
+pub data Stream { ledge: Spot, pool: Spot, units: Size }
+
+pub type Cliff {
+  pub readonly limit: Limit,
+  // How much more water the soft rock at each spot can take. It's 0 where the rock is hollow.
+  pub readonly rock: List<Size>,
+  pub readonly caps: List<Cap>,
+}
+  claim @rock.size == @caps.size
+  // No block is ever left hanging past the limit.
+  claim every spot in 0..@caps.size {
+    if @caps[spot] is :standing { is_held(@rock, spot, @limit) }
+  }
+
+// Whether there's soft rock anywhere within `limit` steps. This spells out the distance itself, so
+// that a slip in `steps_between` can't change the rule too.
+pub spec fn is_held(rock: [Size], block: Int, limit: Int) -> Bool {
+  any spot in 0..rock.size {
+    rock[spot] > 0
+      and (spot % width - block % width).abs() + (spot / width - block / width).abs() <= limit
+  }
+}
+
+// The river's mouth is wherever there's no rock.
+pub fn Cliff.new(limit: Limit, take rock: List<Size>) -> Cliff {
+  claim result.limit == limit
+  claim result.caps.all(cap => cap is :standing | :mouth)
+
+  caps = rock.map(strength => if strength > 0 { Cap.standing } else { Cap.mouth })
+  Cliff { limit, rock, caps }
+}
+
+pub fn Cliff.rows(self) -> Size { @caps.size / width }
+
+pub fn Cliff.boulder_count(self) -> Size { @caps.count(cap => cap is :boulder(_)) }
+
+pub fn Cliff.props(self, block: Spot) -> List<Spot> { props_of(@rock, block, @limit) }
+
+// The steps from a standing block to its nearest prop, which is 0 if it rests on solid rock.
+pub fn Cliff.overhang(self, block: Spot) -> Int {
+  require block < @caps.size, @caps[block] is :standing
+  claim 0 <= result <= @limit
+  claim is_held(@rock, block, result) and not is_held(@rock, block, result - 1)
+
+  var steps = 0
+  while steps < @limit and not has_prop(@rock, block, steps) { steps += 1 }
+  steps
+}
+
+// The prop that water over this block wears first: the nearest, and of those the weakest.
+pub fn Cliff.next_prop(self, block: Spot) -> Spot? { first_prop(@rock, block, @limit) }
+
+// Pours the streams for one turn, and returns the blocks that fell.
+pub fn Cliff.erode(edit self, streams: [Stream]) -> List<Spot> {
+  require streams.all(stream => stream.pool < @caps.size)
+  claim @limit == old @limit and @caps.size == old @caps.size
+
+  // A block that has lost its support becomes one whole boulder, and any other stays standing.
+  claim every spot in 0..@caps.size {
+    if (old @caps)[spot] is :standing {
+      @caps[spot] == if is_held(@rock, spot, @limit) { :standing } else { :boulder(boulder_mass) }
+    } else {
+      is_ground_from((old @caps)[spot], @caps[spot])
+    }
+  }
+
+  // The result lists each block that fell, once.
+  claim every spot in 0..@caps.size {
+    result.count(block => block == spot)
+      == if (old @caps)[spot] is :standing and @caps[spot] is not :standing { 1 } else { 0 }
+  }
+
+  // Only water that lands on a boulder grinds it.
+  claim every spot in 0..@caps.size {
+    if (old @caps)[spot] is :boulder(_) and @caps[spot] != (old @caps)[spot] {
+      any stream in streams { stream.pool == spot and stream.units > 0 }
+    }
+  }
+
+  // Rock never grows back, and is only worn by a stream nearby that no boulder is in the way of.
+  claim every spot in 0..@rock.size {
+    @rock[spot] <= (old @rock)[spot]
+      and (@rock[spot] == (old @rock)[spot] or is_exposed(spot, streams, old @caps, @limit))
+  }
+
+  wear(edit @rock, streams, @caps, @limit)
+  grind(edit @caps, streams)
+  collapse(edit @caps, @rock, @limit)
+}
+
+// A boulder can only shrink or turn to gravel, and nothing else that's down changes.
+pub spec fn is_ground_from(before: Cap, after: Cap) -> Bool {
+  match before {
+    :boulder(mass) => after is :gravel or (after is :boulder(left) and left <= mass)
+    else => after == before
+  }
+}
+
+spec fn is_exposed(spot: Spot, streams: [Stream], caps: [Cap], limit: Int) -> Bool {
+  any stream in streams {
+    stream.pool < caps.size
+      and caps[stream.pool] is not :boulder(_)
+      and steps_between(spot, stream.ledge) <= limit
+  }
+}
+
+fn wear(edit rock: [Size], streams: [Stream], caps: [Cap], limit: Limit) {
+  claim every spot in 0..rock.size {
+    rock[spot] <= (old rock)[spot]
+      and (rock[spot] == (old rock)[spot] or is_exposed(spot, streams, caps, limit))
+  }
+
+  for stream in streams {
+    if caps[stream.pool] is :boulder(_) { continue }
+
+    // An earlier stream may have just taken this ledge's last prop.
+    prop = first_prop(rock, stream.ledge, limit) else continue
+    rock[prop] -= min(stream.units, rock[prop])
+  }
+}
+
+fn grind(edit caps: [Cap], streams: [Stream]) {
+  claim every spot in 0..caps.size { is_ground_from((old caps)[spot], caps[spot]) }
+  claim every spot in 0..caps.size {
+    caps[spot] == (old caps)[spot]
+      or any stream in streams { stream.pool == spot and stream.units > 0 }
+  }
+
+  for stream in streams {
+    if caps[stream.pool] is :boulder(mass) {
+      left = mass - min(stream.units, max_grinding)
+      caps[stream.pool] = if left > 0 { :boulder(left) } else { :gravel }
+    }
+  }
+}
+
+fn collapse(edit caps: [Cap], rock: [Size], limit: Limit) -> List<Spot> {
+  require caps.size == rock.size
+  claim every spot in 0..caps.size {
+    caps[spot]
+      == if (old caps)[spot] is :standing and not is_held(rock, spot, limit) {
+        :boulder(boulder_mass)
+      } else {
+        (old caps)[spot]
+      }
+  }
+
+  claim every spot in 0..caps.size {
+    result.count(block => block == spot) == if caps[spot] == (old caps)[spot] { 0 } else { 1 }
+  }
+
+  var fallen = List<Spot>()
+  for block in 0..caps.size {
+    if caps[block] is :standing and not has_prop(rock, block, limit) {
+      caps[block] = :boulder(boulder_mass)
+      fallen.push(block)
+    }
+  }
+
+  fallen
+}
+
+fn has_prop(rock: [Size], block: Spot, limit: Int) -> Bool {
+  require block < rock.size, 0 <= limit <= 3
+  claim result == is_held(rock, block, limit)
+
+  // Most of the valley is untouched, so this saves most of the searching.
+  rock[block] > 0 or not props_of(rock, block, limit).is_empty()
+}
+
+fn first_prop(rock: [Size], block: Spot, limit: Limit) -> Spot? {
+  props_of(rock, block, limit).min_by(prop => (steps_between(prop, block), rock[prop]))
+}
+
+fn props_of(rock: [Size], block: Spot, limit: Int) -> List<Spot> {
+  require 0 <= limit <= 3
+  claim result.is_empty() == not is_held(rock, block, limit)
+  claim every prop in result { prop < rock.size and steps_between(prop, block) <= limit }
+
+  var props = List<Spot>()
+  for spot in max(block - limit * width, 0)..min(block + limit * width + 1, rock.size) {
+    if rock[spot] > 0 and steps_between(spot, block) <= limit { props.push(spot) }
+  }
+
+  props
+}
