@@ -1,0 +1,40 @@
+test "a number always gives the same valley, and the next gives another" (
+  river: River,
+  number: u16,
+) {
+  valley = Valley.new(river, number)
+  expect valley == Valley.new(river, number)
+  expect valley.rocks != Valley.new(river, u32(number) + 1).rocks
+}
+
+test "villages stand on the bank, at the water's edge" (river: River, number: u32) {
+  valley = Valley.new(river, number)
+  cliff = valley.uncut_cliff()
+  expect Set.of(valley.villages.map(village => village.name)).size == river.village_count
+
+  for village in valley.villages {
+    expect village.homes.all(home => not valley.is_riverbed(home) and cliff.overhang(home) == 0)
+    expect village.homes.any(home => valley.is_riverbed(home - 1) or valley.is_riverbed(home + 1))
+  }
+}
+
+test "only the mouth is open at first, and it's in the riverbed" (river: River, number: u32) {
+  valley = Valley.new(river, number)
+  cliff = valley.uncut_cliff()
+  open =
+    List.filled_by(cliff.caps.size, spot => spot).filter(spot => cliff.caps[spot] is not :standing)
+  expect open == [10, 11, 12, 33, 34, 35] and open.all(spot => valley.is_riverbed(spot))
+  expect cliff.rows() == valley.rows()
+}
+
+test "the first age is mild, and there are wet and dry ones after it" (number: u32) {
+  valley = Valley.new(:water, number)
+  expect valley.flow_in(0) == 100
+  expect List.filled_by(7, age => valley.flow_in(age)).sorted() == [80, 80, 100, 100, 100, 130, 130]
+  expect valley.flow_in(7_000_001) == valley.flow_in(1)
+}
+
+test "the river doesn't widen into a village that's close to the lake" {
+  valley = Valley.new(:torrent, 1231)
+  expect valley.villages.all(village => village.homes.all(home => not valley.is_riverbed(home)))
+}
