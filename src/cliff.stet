@@ -5,9 +5,9 @@
 import ./grid { Spot, steps_between, width }
 
 // How much water a boulder takes to grind down.
-pub const boulder_mass = 72
+pub const boulder_mass = 60
 
-// A stream grinds no more than this from a boulder in one turn, however large it is. That's why the
+// A boulder loses no more than this in one turn, however much water lands on it. That's why the
 // main current is wasted on rubble.
 pub const max_grinding = 3
 
@@ -75,7 +75,6 @@ pub fn Cliff.next_prop(self, block: Spot) -> Spot? { first_prop(@rock, block, @l
 
 // Pours the streams for one turn, and returns the blocks that fell.
 pub fn Cliff.erode(edit self, streams: [Stream]) -> List<Spot> {
-  require streams.all(stream => stream.pool < @caps.size)
   claim @limit == old @limit and @caps.size == old @caps.size
 
   // A block that has lost its support becomes one whole boulder, and any other stays standing.
@@ -149,10 +148,11 @@ fn grind(edit caps: [Cap], streams: [Stream]) {
       or any stream in streams { stream.pool == spot and stream.units > 0 }
   }
 
-  for stream in streams {
-    if caps[stream.pool] is :boulder(mass) {
-      left = mass - min(stream.units, max_grinding)
-      caps[stream.pool] = if left > 0 { :boulder(left) } else { :gravel }
+  for spot in 0..caps.size {
+    if caps[spot] is :boulder(mass) {
+      water = streams.filter(stream => stream.pool == spot).sum(stream => stream.units)
+      left = mass - min(water, max_grinding)
+      caps[spot] = if left > 0 { :boulder(left) } else { :gravel }
     }
   }
 }

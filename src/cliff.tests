@@ -52,7 +52,7 @@ test "a boulder shields the cliff until it's ground down, and a flood is no quic
   before = cliff.rock
   streams = [Stream { ledge: spot_at(11, 2), pool: ledge, units: each(3, 1000) }]
 
-  for _ in 0..24 {
+  for _ in 0..20 {
     expect cliff.caps[ledge] is :boulder(_)
     _ = cliff.erode(streams)
   }
@@ -60,6 +60,18 @@ test "a boulder shields the cliff until it's ground down, and a flood is no quic
   expect cliff.caps[ledge] is :gravel and cliff.rock == before
   _ = cliff.erode(streams)
   expect cliff.rock != before
+}
+
+test "streams that land on one boulder grind it no faster than one does" {
+  var cliff = even_cliff(1, 10)
+  for _ in 0..4 { _ = cliff.pour(10) }
+  _ = cliff.erode([spot_at(10, 1), spot_at(12, 1)].map(side => Stream {
+    ledge: side,
+    pool: ledge,
+    units: 2,
+  }))
+
+  expect cliff.caps[ledge] == :boulder(57)
 }
 
 test "rock at the far end of the row before holds nothing up" {

@@ -5,7 +5,7 @@ import ./grid { Spot, row_of, spot_at, width }
 // The river abandons a ledge that's more than this many rows behind the head of the gorge.
 const wet_rows = 2
 
-const main_weight = 24
+const main_weight = 34
 
 // A standing block that the river pours over, and the open spot next to it where the water lands.
 pub data Ledge { block: Spot, pool: Spot }

@@ -42,8 +42,8 @@ test "the lip ends at the side of the valley" {
 }
 
 test units_along {
-  100, 5, 2 => [3, 6, 82, 6, 3]
-  100, 5, 0 => [85, 6, 3, 3, 3]
+  100, 5, 2 => [2, 5, 86, 5, 2]
+  100, 5, 0 => [89, 5, 2, 2, 2]
   100, 1, 0 => [100]
   7, 3, 1   => [0, 7, 0]
   0, 2, 1   => [0, 0]

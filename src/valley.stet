@@ -7,9 +7,9 @@ import ./grid { Spot, column_of, row_of, spot_at, width }
 
 // A larger overhang limit means more rock to clear for each block, and a wider gorge.
 pub table River | title: Str        | limit: Limit | usual_flow: Size | village_count: Size {
-  beck          | "Alder Beck"      | 1            | 64               | 2
-  water         | "Heron Water"     | 2            | 100              | 3
-  torrent       | "The Old Thunder" | 3            | 140              | 4
+  beck          | "Alder Beck"      | 1            | 85               | 2
+  water         | "Heron Water"     | 2            | 130              | 3
+  torrent       | "The Old Thunder" | 3            | 190              | 4
 }
 
 // The layers under the cap. Strength is the water that it takes to wear one spot away.
@@ -98,7 +98,7 @@ fn is_mouth(spot: Spot) -> Bool {
 fn choose_bends(edit rng: Rng, count: Size) -> List<Bend> {
   var bends = List<Bend>(), side = if rng.chance(0.5) { 1 } else { -1 }
   for nth in 1..=count {
-    bends.push(Bend { column: middle + 3 * side, row: nth * rows_between_bends + rng.below(3) - 1 })
+    bends.push(Bend { column: middle + 4 * side, row: nth * rows_between_bends + rng.below(3) - 1 })
     side = -side
   }
 
@@ -124,7 +124,8 @@ fn channels_through(bends: [Bend]) -> List<Channel> {
   channels
 }
 
-// A village is three blocks by two, and stands just off the valley's middle line.
+// A village is three blocks by two, and reaches the valley's middle line, so the waterfall has
+// to go around it.
 fn homes_at(bend: Bend) -> List<Spot> {
   inward = (middle - bend.column).sign()
   var homes = List<Spot>()
@@ -143,7 +144,7 @@ fn steps_from_bank(channels: [Channel], spot: Spot) -> F64 {
 
 fn lay_rocks(edit rng: Rng, channels: [Channel], villages: [Village]) -> List<Rock> {
   var rocks = List.filled_by(channels.size * width, spot => {
-    if steps_from_bank(channels, spot) <= 2.0 { Rock.shale } else { Rock.sandstone }
+    if steps_from_bank(channels, spot) <= 1.5 { Rock.shale } else { Rock.sandstone }
   })
 
   for row in 4..channels.size by 3 {
@@ -155,13 +156,15 @@ fn lay_rocks(edit rng: Rng, channels: [Channel], villages: [Village]) -> List<Ro
   // Villages grew up by springs in the clay, so the quickest way is the one that puts them at risk.
   for village in villages {
     for home in village.homes {
-      lay_bed(edit rocks, :clay, F64(column_of(home)), F64(row_of(home)), radius: 2.3)
+      lay_bed(edit rocks, :clay, F64(column_of(home)), F64(row_of(home)), radius: 2.0)
     }
   }
 
-  // A lone pillar outlasts the rock around it, and then drops several blocks at once.
-  for edit rock in rocks {
-    if rng.chance(0.02) { rock = :granite }
+  // The valley's sides are granite. So is the odd pillar, which outlasts the rock around it and
+  // then drops several blocks at once.
+  for spot, edit rock in rocks {
+    is_pillar = rng.chance(0.02)
+    if is_pillar or steps_from_bank(channels, spot) > 3.5 { rock = :granite }
   }
 
   rocks

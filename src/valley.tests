@@ -29,8 +29,9 @@ test "only the mouth is open at first, and it's in the riverbed" (river: River, 
 
 test "the first age is mild, and there are wet and dry ones after it" (number: u32) {
   valley = Valley.new(:water, number)
-  expect valley.flow_in(0) == 100
-  expect List.filled_by(7, age => valley.flow_in(age)).sorted() == [80, 80, 100, 100, 100, 130, 130]
+  expect valley.flow_in(0) == 130
+  expect List.filled_by(7, age => valley.flow_in(age)).sorted()
+    == [104, 104, 130, 130, 130, 169, 169]
   expect valley.flow_in(7_000_001) == valley.flow_in(1)
 }
 

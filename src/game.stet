@@ -1,0 +1,133 @@
+// One game: the passing years, the player's main current, and how it ends.
+import ./cliff { Cliff, Stream, boulder_mass, is_ground_from, is_held }
+import ./grid { Spot, column_of, row_of, width }
+import ./lip { Ledge }
+import ./valley { Valley, Village }
+
+pub const years_per_turn = 5
+pub const years_per_age = 1000
+
+pub type Direction = left | right
+
+// A village is given by its index in the valley.
+pub type Outcome = reached_lake | lost_village(Size)
+
+pub data Fall { block: Spot, year: Size }
+
+pub type Game {
+  pub readonly valley: Valley,
+  pub readonly cliff: Cliff,
+  pub readonly year: Size = 0,
+  // Every block that has fallen, oldest first.
+  pub readonly falls: List<Fall> = [],
+  pub readonly ledges: List<Ledge>,
+  // The index of the ledge that the main current pours over.
+  pub readonly main: Size,
+}
+  claim @main < @ledges.size
+  claim @cliff.limit == @valley.river.limit
+
+pub fn Game.new(take valley: Valley) -> Game {
+  uncut = valley.uncut_cliff()
+  ledges = lip.ledges(uncut)
+  Game { valley, cliff: uncut, main: nearest_ledge(ledges, width / 2), ledges }
+}
+
+// The first age is age 0.
+pub fn Game.age(self) -> Size { @year / years_per_age }
+
+pub fn Game.flow(self) -> Size { @valley.flow_in(@age()) }
+
+pub fn Game.streams(self) -> List<Stream> {
+  claim result.sum(stream => stream.units) == @flow()
+  claim result.size == @ledges.size
+
+  lip.divide(@flow(), @ledges, @main)
+}
+
+pub fn Game.main_ledge(self) -> Ledge { @ledges[@main] }
+
+pub fn Game.rows_to_lake(self) -> Int { @cliff.rows() - 1 - lip.head_row(@cliff) }
+
+// Returns none while the game is going on. A village that falls as the lake is reached is still
+// lost.
+pub fn Game.outcome(self) -> Outcome? {
+  claim (result is some(:lost_village(_))) == not all_stand(@valley.villages, @cliff)
+  claim if result is some(:reached_lake) {
+    any spot in 0..@cliff.caps.size {
+      row_of(spot) == @cliff.rows() - 1 and @cliff.caps[spot] is not :standing
+    }
+  }
+
+  if @valley.villages.find_where(village => @has_fallen(village)) is some(index) {
+    return :lost_village(index)
+  }
+
+  if @rows_to_lake() == 0 { :reached_lake } else { none }
+}
+
+spec fn all_stand(villages: [Village], cliff: Cliff) -> Bool {
+  every village in villages {
+    every home in village.homes { home < cliff.caps.size and cliff.caps[home] is :standing }
+  }
+}
+
+fn Game.has_fallen(self, village: Village) -> Bool {
+  village.homes.any(home => @cliff.caps[home] is not :standing)
+}
+
+// How far the worst placed of a village's homes hangs out, or none if it has fallen.
+pub fn Game.overhang_of(self, village: Village) -> Int? {
+  if @has_fallen(village) { return none }
+  village.homes.map(home => @cliff.overhang(home)).max()
+}
+
+// Moves the main current to the next ledge, unless it's at that end of the lip.
+pub fn Game.swing(edit self, direction: Direction) {
+  claim identical(self, Game { ..old self, main: @main })
+
+  match direction {
+    :left => if @main > 0 { @main -= 1 }
+    :right => if @main + 1 < @ledges.size { @main += 1 }
+  }
+}
+
+// Lets one turn pass, unless the game is over.
+pub fn Game.advance(edit self) {
+  // A block that stays supported stands, and one that doesn't becomes a whole boulder.
+  claim @cliff.caps.size == old @cliff.caps.size
+  claim every spot in 0..@cliff.caps.size {
+    if (old @cliff).caps[spot] is :standing {
+      @cliff.caps[spot]
+        == if is_held(@cliff.rock, spot, @valley.river.limit) {
+          :standing
+        } else {
+          :boulder(boulder_mass)
+        }
+    } else {
+      is_ground_from((old @cliff).caps[spot], @cliff.caps[spot])
+    }
+  }
+
+  if @outcome() is not none { return }
+
+  fallen = @cliff.erode(@streams())
+  @year += years_per_turn
+  for block in fallen { @falls.push(Fall { block, year: @year }) }
+
+  // Once the last row is breached, there's no ledge left behind it.
+  if not fallen.is_empty() and @rows_to_lake() > 0 {
+    column = column_of(@ledges[@main].block)
+    ledges = lip.ledges(@cliff)
+    @main = nearest_ledge(ledges, column)
+    @ledges = ledges
+  }
+}
+
+// The main current stays in its column, and slides to the nearest ledge if that one dries up.
+fn nearest_ledge(ledges: [Ledge], column: Int) -> Size {
+  claim result < ledges.size
+
+  ledges.find_min_by(ledge => (column_of(ledge.block) - column).abs())
+    else panic("the head of the gorge always has a ledge")
+}

@@ -1,0 +1,80 @@
+import random
+import ./grid { steps_between }
+import ./pilots { Pilot }
+import ./valley { River }
+
+fn new_game(river: River, number: u32) -> Game { Game.new(Valley.new(river, number)) }
+
+fn Game.main_column(self) -> Size { column_of(@main_ledge().block) }
+
+fn expect_sound_lip(game: Game) {
+  for at, ledge in game.ledges {
+    expect game.cliff.caps[ledge.block] is :standing
+      and game.cliff.caps[ledge.pool] is not :standing
+    expect steps_between(ledge.block, ledge.pool) == 1
+    expect at == 0 or column_of(game.ledges[at - 1].block) < column_of(ledge.block)
+  }
+}
+
+test "the current starts in the middle, and stops at each end of the lip" {
+  var game = new_game(:beck, 1)
+  expect game.main_column() == 11
+  for _ in 0..9 { game.swing(:left) }
+  expect game.main_column() == 9
+  for _ in 0..9 { game.swing(:right) }
+  expect game.main_column() == 13
+}
+
+test "an age is 200 turns, and the flow changes with it" {
+  var game = new_game(:torrent, 1)
+  for _ in 0..199 { game.advance() }
+  expect game.age() == 0 and game.flow() == 190
+  game.advance()
+  expect game.age() == 1 and game.flow() == game.valley.flow_in(1)
+}
+
+test "the lip and the record of falls stay sound, however it's steered" (
+  river: River,
+  number: u32,
+  steering: u32,
+) {
+  set_time_limit(120s)
+  var game = new_game(river, number), rng = random.new(steering)
+  for _ in 0..300 {
+    if rng.chance(0.3) {
+      game.swing(if rng.chance(0.5) { :left } else { :right })
+    }
+
+    column = game.main_column()
+    game.advance()
+
+    expect_sound_lip(game)
+    if game.ledges.any(ledge => column_of(ledge.block) == column) {
+      expect game.main_column() == column
+    }
+
+    expect game.falls.size == game.cliff.caps.count(cap => cap is :boulder(_) | :gravel)
+  }
+}
+
+test "a waterfall that's left alone brings down the first village" {
+  game = Pilot.idle.play(new_game(each(River.all), u32(each(1..4))))
+  expect game.outcome() == :lost_village(0)
+  expect game.overhang_of(game.valley.villages[0]) is none
+  expect game.overhang_of(game.valley.villages[1]) == 0
+}
+
+test "keeping to the river reaches the lake, and dodging rubble is clearly quicker" {
+  set_time_limit(120s)
+  start = new_game(each(River.all), 1)
+  (steady, nimble) = (Pilot.steady.play(start), Pilot.nimble.play(start))
+  expect steady.outcome() == :reached_lake and nimble.outcome() == :reached_lake
+  expect nimble.year * 100 <= steady.year * 95
+}
+
+test "time stops when the game is over" {
+  ended = each(Pilot.idle, Pilot.steady).play(new_game(:beck, 2))
+  var later = copy ended
+  later.advance()
+  expect later.year == ended.year and later.cliff.rock == ended.cliff.rock
+}
