@@ -1,0 +1,194 @@
+// Draws the valley from above, with upstream at the top and the waterfall near the bottom.
+import extra/tui { Frame, Style }
+import ./cliff { Mass, boulder_mass }
+import ./game { Game, years_per_turn }
+import ./grid { Spot, column_of, row_of, spot_at, width }
+import ./lip
+import ./paint { Rgb, bold, ink, speckle }
+import ./valley { Rock }
+
+// Two characters side by side are about square.
+pub const tile_columns = 2
+pub const columns = width * tile_columns
+
+const rows_below_head = 6
+const lake_rows = 7
+const dust_years = 4 * years_per_turn
+
+// The main current bends from the middle of the river to its ledge over this many rows.
+const bend_rows = 9
+
+pub data Tile { mark: Text, style: Style }
+
+pub fn draw(edit frame: Frame, game: Game) {
+  bottom = max(lip.head_row(game.cliff) - rows_below_head, -3)
+  for y in 0..frame.rows {
+    for column in 0..width {
+      tile = tile_at(game, column, bottom + frame.rows - 1 - y)
+      frame.put(column * tile_columns, y, tile.mark, tile.style)
+    }
+  }
+}
+
+fn tile_at(game: Game, column: Int, row: Int) -> Tile {
+  if row >= game.valley.rows() + lake_rows { return mountain_tile(column, row) }
+  if row < 0 or row >= game.valley.rows() { return open_water_tile(game, column, row) }
+
+  spot = spot_at(column, row)
+  match game.cliff.caps[spot] {
+    :standing => cap_tile(game, spot)
+    :boulder(mass) => rubble_tile(game, spot, mass)
+    :gravel | :mouth => gorge_tile(game, spot)
+  }
+}
+
+fn turn_of(game: Game) -> Int { game.year / years_per_turn }
+
+fn mountain_tile(column: Int, row: Int) -> Tile {
+  mark = if speckle(column, row) < 45 { "/\\" } else { "  " }
+  Tile { mark, style: ink(paint.chalk, paint.slate.toward(paint.night, 55)) }
+}
+
+fn open_water_tile(game: Game, column: Int, row: Int) -> Tile {
+  mark = if speckle(column + turn_of(game) / 8, row) < 25 { "~~" } else { "  " }
+  Tile { mark, style: ink(paint.spray, paint.lake_blue) }
+}
+
+fn cap_tile(game: Game, spot: Spot) -> Tile {
+  overhang = game.cliff.overhang(spot)
+  if game.valley.villages.any(village => village.homes.has(spot)) {
+    return home_tile(game, overhang)
+  }
+
+  if spot == game.main_ledge().block {
+    return Tile { mark: "▼▼", style: bold(paint.lake_blue, paint.foam) }
+  }
+
+  if game.ledges.any(ledge => ledge.block == spot) {
+    return Tile { mark: "{overhang}▾", style: bold(paint.night, paint.spray) }
+  }
+
+  // Old walls hang over the gorge all the way down it, but only those near the lip matter.
+  if overhang == 0 or is_left_dry(game, spot) { return surface_tile(game, spot) }
+
+  color = if overhang == game.cliff.limit { paint.amber } else { paint.chalk }
+  Tile {
+    mark: "{overhang} ",
+    style: bold(color, surface_color(game, spot).toward(paint.night, 35)),
+  }
+}
+
+fn home_tile(game: Game, overhang: Int) -> Tile {
+  if overhang == 0 {
+    return Tile { mark: "⌂⌂", style: bold(paint.night, paint.thatch) }
+  }
+
+  is_flashing = overhang == game.cliff.limit and turn_of(game) % 6 < 3
+  Tile {
+    mark: "⌂{overhang}",
+    style: bold(paint.night, if is_flashing { paint.alarm } else { paint.amber }),
+  }
+}
+
+// Below the waterfall the river runs in the gorge, and its old bed is dry.
+fn is_left_dry(game: Game, spot: Spot) -> Bool {
+  game.ledges.all(ledge => row_of(spot) < row_of(ledge.block))
+}
+
+// The rock shows through the water and the grass.
+fn surface_color(game: Game, spot: Spot) -> Rgb {
+  rock = game.valley.rocks[spot]
+  if is_under_current(game, spot) { return riverbed_color(rock).toward(paint.spray, 45) }
+  if game.valley.is_riverbed(spot) {
+    return if is_left_dry(game, spot) {
+      paint.dry_bed.toward(paint.rock_color(rock), 20)
+    } else {
+      riverbed_color(rock)
+    }
+  }
+
+  paint.grass
+    .toward(paint.rock_color(rock), 25)
+    .toward(paint.night, speckle(column_of(spot), row_of(spot)) / 12)
+}
+
+fn riverbed_color(rock: Rock) -> Rgb { paint.river_blue.toward(paint.rock_color(rock), 28) }
+
+// How this rock looks in the river, as the key to the map shows it.
+pub fn riverbed_tile(rock: Rock) -> Tile {
+  Tile { mark: paint.rock_mark(rock), style: ink(paint.rock_color(rock), riverbed_color(rock)) }
+}
+
+fn surface_tile(game: Game, spot: Spot) -> Tile {
+  (column, row) = (column_of(spot), row_of(spot))
+  (rock, ground) = (game.valley.rocks[spot], surface_color(game, spot))
+  if is_under_current(game, spot) and rock is :clay | :shale {
+    return Tile {
+      mark: if (row + turn_of(game)) % 3 == 0 { "╎╎" } else { "││" },
+      style: ink(paint.foam, ground),
+    }
+  }
+
+  if game.valley.is_riverbed(spot) {
+    if is_left_dry(game, spot) { return Tile { mark: "  ", style: ink(ground, ground) } }
+    if rock is :shale and speckle(column, row + turn_of(game) / 3) < 22 {
+      return Tile { mark: "~ ", style: ink(paint.spray, ground) }
+    }
+
+    return Tile { mark: paint.rock_mark(rock), style: ink(paint.rock_color(rock), ground) }
+  }
+
+  if rock is not :clay and speckle(row, column) < 12 {
+    return Tile { mark: "♣ ", style: ink(paint.grass.toward(paint.night, 65), ground) }
+  }
+
+  Tile { mark: paint.rock_mark(rock), style: ink(ground.toward(paint.night, 22), ground) }
+}
+
+fn is_under_current(game: Game, spot: Spot) -> Bool {
+  block = game.main_ledge().block
+  rows_ahead = row_of(spot) - row_of(block)
+  if rows_ahead < 0 { return false }
+
+  bent = F64(min(rows_ahead, bend_rows)) / F64(bend_rows)
+  column = F64(column_of(block)) * (1.0 - bent) + game.valley.channels[row_of(spot)].center * bent
+  column.round() == F64(column_of(spot))
+}
+
+fn rubble_tile(game: Game, spot: Spot, mass: Mass) -> Tile {
+  is_fresh = game.falls.any(fall => fall.block == spot and game.year - fall.year < dust_years)
+  ground = if is_fresh { paint.amber.toward(paint.gorge_dark, 35) } else { paint.gorge_dark }
+  Tile { ..boulder_tile(mass), style: bold(paint.cap_gray, ground) }
+}
+
+pub fn boulder_tile(mass: Mass) -> Tile {
+  mark = if mass * 3 > boulder_mass * 2 {
+    "▟▙"
+  } else if mass * 3 > boulder_mass {
+    "▄▄"
+  } else {
+    "▂▂"
+  }
+
+  Tile { mark, style: bold(paint.cap_gray, paint.gorge_dark) }
+}
+
+fn gorge_tile(game: Game, spot: Spot) -> Tile {
+  (column, row, turn) = (column_of(spot), row_of(spot), turn_of(game))
+  if spot == game.main_ledge().pool {
+    return Tile {
+      mark: if turn % 2 == 0 { "*°" } else { "°*" },
+      style: bold(paint.foam, paint.gorge_dark.toward(paint.spray, 35)),
+    }
+  }
+
+  if game.ledges.any(ledge => ledge.pool == spot) {
+    return Tile {
+      mark: if turn % 4 < 2 { "° " } else { " °" },
+      style: ink(paint.spray, paint.gorge_dark),
+    }
+  }
+
+  mark = if speckle(column, row + turn / 2) < 40 { "≈ " } else { "  " }
+  Tile { mark, style: ink(paint.river_blue, paint.gorge_dark) }
+}

@@ -1,0 +1,69 @@
+// The colors and marks that the screens share. Marks carry the meaning too, for a terminal that has
+// no color.
+import extra/tui { Color, Style }
+import ./valley { Rock }
+
+pub data Rgb { red: u8, green: u8, blue: u8 }
+
+pub fn rgb(hex: u32) -> Rgb {
+  Rgb { red: u8.wrap(hex >> 16), green: u8.wrap(hex >> 8), blue: u8.wrap(hex) }
+}
+
+pub const night = rgb(0x10141c)
+pub const chalk = rgb(0xe8e4d8)
+pub const slate = rgb(0x8892a0)
+pub const river_blue = rgb(0x2468a8)
+pub const lake_blue = rgb(0x184c94)
+pub const spray = rgb(0x78d0f8)
+pub const foam = rgb(0xf0faff)
+pub const gorge_dark = rgb(0x0a1a30)
+pub const grass = rgb(0x4c8038)
+pub const dry_bed = rgb(0x7c7460)
+pub const cap_gray = rgb(0xb0aca0)
+pub const amber = rgb(0xf0b040)
+pub const alarm = rgb(0xf05040)
+pub const thatch = rgb(0xf8e0a0)
+
+pub table rock_color(rock: Rock) -> Rgb {
+  :clay      => rgb(0xe0c890)
+  :shale     => rgb(0x707c88)
+  :sandstone => rgb(0xb06438)
+  :granite   => rgb(0x382c40)
+}
+
+// The denser the mark, the harder the rock.
+pub table rock_mark(rock: Rock) -> Str {
+  :clay      => "··"
+  :shale     => "  "
+  :sandstone => "░░"
+  :granite   => "▓▓"
+}
+
+// Moves this color `percent` of the way to the other.
+pub fn Rgb.toward(self, other: Rgb, percent: Int) -> Rgb {
+  require 0 <= percent <= 100
+
+  Rgb {
+    red: blend(@red, other.red, percent),
+    green: blend(@green, other.green, percent),
+    blue: blend(@blue, other.blue, percent),
+  }
+}
+
+fn blend(from: Int, to: Int, percent: Int) -> u8 { u8(from + (to - from) * percent / 100) }
+
+fn Rgb.color(self) -> Color { :rgb(@red, @green, @blue) }
+
+pub fn ink(color: Rgb, ground: Rgb = night) -> Style {
+  Style { color: color.color(), background: ground.color() }
+}
+
+pub fn bold(color: Rgb, ground: Rgb = night) -> Style { Style { ..ink(color, ground), bold: true } }
+
+// A number from 0 to 99 that looks random, and is always the same for one place.
+pub fn speckle(x: Int, y: Int) -> Int {
+  mixed = (u32.wrap(x) *% 0x9e3779b1) ^ (u32.wrap(y) *% 0x85ebca6b)
+  Int(((mixed ^ (mixed >> 15)) *% 0x2c1b3c6d) >> 16) % 100
+}
+
+expect rgb(0x00ff80).toward(rgb(0xff0080), 20) == rgb(0x33cc80)

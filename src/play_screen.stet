@@ -1,0 +1,48 @@
+// The screen during a game: the map, and under it the water along the lip.
+import extra/tui { Frame }
+import ./game { Game }
+import ./grid { column_of }
+import ./map
+import ./paint { bold, ink }
+
+const bars = ["▁▁", "▂▂", "▃▃", "▄▄", "▅▅", "▆▆", "▇▇", "██"]
+
+pub fn draw(edit frame: Frame, game: Game) {
+  draw_heading(edit frame, game)
+
+  var picture = Frame.new((map.columns, frame.rows - 4))
+  map.draw(edit picture, game)
+  frame.put_frame(0, 1, picture)
+
+  draw_water(edit frame, game, frame.rows - 3)
+}
+
+fn draw_heading(edit frame: Frame, game: Game) {
+  frame.put(1, 0, game.valley.river.title, bold(paint.spray))
+  frame.append(", valley {game.valley.number}", ink(paint.slate))
+
+  frame.put(map.columns + 2, 0, "Age {game.age() + 1}", bold(paint.chalk))
+  climate = game.valley.climate_in(game.age())
+  frame.append(" ({climate.name})  year {game.year.with_commas()}", ink(paint.slate))
+}
+
+// Draws a bar under each ledge's column, and then the same units as a sum.
+fn draw_water(edit frame: Frame, game: Game, y: Int) {
+  streams = game.streams()
+  frame.put(1, y + 1, "Water ", ink(paint.slate))
+  for at, stream in streams {
+    if at > 0 { frame.append("+", ink(paint.slate)) }
+    frame.append(
+      "{stream.units}",
+      if at == game.main { bold(paint.foam) } else { ink(paint.spray) },
+    )
+  }
+
+  frame.append(" = {game.flow()}, the river's flow", ink(paint.slate))
+
+  for at, stream in streams {
+    bar = bars[(stream.units * (bars.size - 1)).ceil_div(game.flow())]
+    color = if at == game.main { paint.foam } else { paint.spray }
+    frame.put(column_of(stream.ledge) * map.tile_columns, y, bar, ink(color))
+  }
+}
