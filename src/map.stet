@@ -1,10 +1,10 @@
 // Draws the valley from above, with upstream at the top and the waterfall near the bottom.
 import extra/tui { Frame, Style }
-import ./cliff { Mass, boulder_mass }
+import ./cliff { Mass }
 import ./game { Game, years_per_turn }
 import ./grid { Spot, column_of, row_of, spot_at, width }
 import ./lip
-import ./paint { Rgb, bold, ink, speckle }
+import ./paint { Rgb, Rubble, bold, ink, speckle }
 import ./valley { Rock }
 
 // Two characters side by side are about square.
@@ -20,8 +20,10 @@ const bend_rows = 9
 
 pub data Tile { mark: Text, style: Style }
 
+pub const main_ledge_tile = Tile { mark: "▼▼", style: bold(paint.lake_blue, paint.foam) }
+
 pub fn draw(edit frame: Frame, game: Game) {
-  bottom = max(lip.head_row(game.cliff) - rows_below_head, -3)
+  bottom = max(lip.head_row(game.cliff) - rows_below_head, -2)
   for y in 0..frame.rows {
     for column in 0..width {
       tile = tile_at(game, column, bottom + frame.rows - 1 - y)
@@ -60,9 +62,7 @@ fn cap_tile(game: Game, spot: Spot) -> Tile {
     return home_tile(game, overhang)
   }
 
-  if spot == game.main_ledge().block {
-    return Tile { mark: "▼▼", style: bold(paint.lake_blue, paint.foam) }
-  }
+  if spot == game.main_ledge().block { return main_ledge_tile }
 
   if game.ledges.any(ledge => ledge.block == spot) {
     return Tile { mark: "{overhang}▾", style: bold(paint.night, paint.spray) }
@@ -156,21 +156,19 @@ fn is_under_current(game: Game, spot: Spot) -> Bool {
 }
 
 fn rubble_tile(game: Game, spot: Spot, mass: Mass) -> Tile {
+  tile = boulder_tile(paint.rubble_of(mass))
   is_fresh = game.falls.any(fall => fall.block == spot and game.year - fall.year < dust_years)
-  ground = if is_fresh { paint.amber.toward(paint.gorge_dark, 35) } else { paint.gorge_dark }
-  Tile { ..boulder_tile(mass), style: bold(paint.cap_gray, ground) }
+  if is_fresh { Tile { ..tile, style: bold(paint.night, paint.amber) } } else { tile }
 }
 
-pub fn boulder_tile(mass: Mass) -> Tile {
-  mark = if mass * 3 > boulder_mass * 2 {
-    "▟▙"
-  } else if mass * 3 > boulder_mass {
-    "▄▄"
+pub fn boulder_tile(rubble: Rubble) -> Tile {
+  style = if rubble is :whole {
+    bold(paint.night, paint.cap_gray)
   } else {
-    "▂▂"
+    bold(paint.cap_gray, paint.gorge_dark)
   }
 
-  Tile { mark, style: bold(paint.cap_gray, paint.gorge_dark) }
+  Tile { mark: rubble.mark, style }
 }
 
 fn gorge_tile(game: Game, spot: Spot) -> Tile {

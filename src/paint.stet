@@ -1,6 +1,7 @@
 // The colors and marks that the screens share. Marks carry the meaning too, for a terminal that has
 // no color.
-import extra/tui { Color, Style }
+import extra/tui { Color, Frame, Style }
+import ./cliff { Mass, boulder_mass }
 import ./valley { Rock }
 
 pub data Rgb { red: u8, green: u8, blue: u8 }
@@ -39,6 +40,23 @@ pub table rock_mark(rock: Rock) -> Str {
   :granite   => "▓▓"
 }
 
+// How a boulder looks as it's ground down: from above, and in two rows from the side.
+pub table Rubble | mark: Str | top: Str | base: Str {
+  whole          | "()"      | "▄████▄" | "██████"
+  worn           | "● "      | " ▄▄▄▄ " | "▐████▌"
+  small          | "• "      | "      " | " ▄██▄ "
+}
+
+pub fn rubble_of(mass: Mass) -> Rubble {
+  if mass * 3 > boulder_mass * 2 {
+    :whole
+  } else if mass * 3 > boulder_mass {
+    :worn
+  } else {
+    :small
+  }
+}
+
 // Moves this color `percent` of the way to the other.
 pub fn Rgb.toward(self, other: Rgb, percent: Int) -> Rgb {
   require 0 <= percent <= 100
@@ -59,6 +77,13 @@ pub fn ink(color: Rgb, ground: Rgb = night) -> Style {
 }
 
 pub fn bold(color: Rgb, ground: Rgb = night) -> Style { Style { ..ink(color, ground), bold: true } }
+
+// A frame that's filled with the screens' dark background.
+pub fn blank_frame(columns: Size, rows: Size) -> Frame {
+  var frame = Frame.new((columns, rows))
+  for y in 0..rows { frame.put(0, y, " ".repeat(columns), ink(chalk)) }
+  frame
+}
 
 // A number from 0 to 99 that looks random, and is always the same for one place.
 pub fn speckle(x: Int, y: Int) -> Int {

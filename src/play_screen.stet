@@ -1,9 +1,10 @@
-// The screen during a game: the map, and under it the water along the lip.
+// The screen during a game: the map, the panel, and the water along the lip.
 import extra/tui { Frame }
 import ./game { Game }
 import ./grid { column_of }
 import ./map
 import ./paint { bold, ink }
+import ./panel
 
 const bars = ["▁▁", "▂▂", "▃▃", "▄▄", "▅▅", "▆▆", "▇▇", "██"]
 
@@ -13,6 +14,10 @@ pub fn draw(edit frame: Frame, game: Game) {
   var picture = Frame.new((map.columns, frame.rows - 4))
   map.draw(edit picture, game)
   frame.put_frame(0, 1, picture)
+
+  var side = paint.blank_frame(panel.columns, frame.rows - 4)
+  panel.draw(edit side, game)
+  frame.put_frame(map.columns + 2, 1, side)
 
   draw_water(edit frame, game, frame.rows - 3)
 }

@@ -40,8 +40,7 @@ fn handle_keys(edit app: App) {
 }
 
 fn draw(edit frame: Frame, app: App) {
-  var page = Frame.new((page_columns, frame.rows))
-  clear(edit page)
+  var page = paint.blank_frame(page_columns, frame.rows)
   play_screen.draw(edit page, app.game)
   match app.screen {
     :playing =>
@@ -49,13 +48,8 @@ fn draw(edit frame: Frame, app: App) {
     :paused => draw_keys(edit page, [("space", "go on"), ("q", "quit")])
   }
 
-  clear(edit frame)
+  frame.put_frame(0, 0, paint.blank_frame(frame.columns, frame.rows))
   frame.put_frame((frame.columns - page_columns) / 2, 0, page)
-}
-
-fn clear(edit frame: Frame) {
-  blank = " ".repeat(frame.columns)
-  for y in 0..frame.rows { frame.put(0, y, blank, ink(paint.chalk)) }
 }
 
 fn draw_keys(edit frame: Frame, keys: [(Str, Str)]) {

@@ -1,0 +1,122 @@
+// Draws the waterfall from the side, along the main current. Downstream is on the left.
+import extra/tui { Frame }
+import ./game { Game, years_per_turn }
+import ./grid { Spot, row_of, steps_between }
+import ./paint { bold, ink, speckle }
+import ./valley { Rock }
+
+pub const columns = 31
+pub const rows = 7
+
+const block_columns = 4
+
+// The cap ends at this column.
+const edge = 10
+const fall_columns = 3
+
+const cap_row = 1
+const floor_row = rows - 1
+
+pub fn draw(edit frame: Frame, game: Game) {
+  ledge = game.main_ledge()
+  overhang = game.cliff.overhang(ledge.block)
+  face = edge + overhang * block_columns + worn_columns(game, ledge.block, overhang)
+  draw_cap(edit frame, overhang, game.cliff.limit)
+  draw_layers(edit frame, game, face)
+  draw_water(edit frame, game.year / years_per_turn)
+
+  if game.cliff.caps[ledge.pool] is :boulder(mass) {
+    rubble = paint.rubble_of(mass)
+    for at, mark in rubble.top.char_list() {
+      x = edge - 4 + at
+      ground = if edge - fall_columns <= x < edge { paint.spray } else { paint.night }
+      frame.put(x, floor_row - 1, "{mark}", ink(paint.cap_gray, ground))
+    }
+
+    frame.put(edge - 4, floor_row, rubble.base, ink(paint.cap_gray, paint.lake_blue))
+  } else {
+    draw_splash(edit frame, face, game.year / years_per_turn)
+  }
+}
+
+// How far the water has eaten into the nearest ring of props. Those downstream of the ledge mostly
+// went long ago, so they only count while they're still there.
+fn worn_columns(game: Game, block: Spot, overhang: Int) -> Int {
+  var whole = 0, left = 0
+  for spot, strength in game.cliff.rock {
+    if steps_between(spot, block) == overhang and (strength > 0 or row_of(spot) >= row_of(block)) {
+      whole += game.valley.rocks[spot].strength
+      left += strength
+    }
+  }
+
+  (whole - left) * block_columns / whole
+}
+
+// Each block that hangs shows its own overhang.
+fn draw_cap(edit frame: Frame, overhang: Int, limit: Int) {
+  for x in edge..columns by block_columns {
+    hang = overhang - (x - edge) / block_columns
+    color = if hang == limit { paint.amber } else { paint.cap_gray }
+    frame.put(x, cap_row, if hang > 0 { "▏{hang}  " } else { "▏   " }, bold(paint.night, color))
+  }
+}
+
+// The layers are the rocks of the props, and the lower ones are cut back furthest by the spray.
+fn draw_layers(edit frame: Frame, game: Game, face: Int) {
+  props = game.cliff.props(game.main_ledge().block)
+  for y in cap_row + 1..=floor_row {
+    rock = game.valley.rocks[props[y % props.size]]
+    color = paint.rock_color(rock).toward(paint.night, 14 * (y % 2))
+    start = if cap_row + 1 < y < floor_row { face + 1 } else { face }
+    frame.put(
+      start,
+      y,
+      layer_mark(rock).repeat(columns - start),
+      ink(color.toward(paint.chalk, 22), color),
+    )
+  }
+
+  frame.put(0, floor_row, "≈".repeat(face), ink(paint.spray, paint.lake_blue))
+}
+
+table layer_mark(rock: Rock) -> Str {
+  :clay      => "·"
+  :shale     => "─"
+  :sandstone => "░"
+  :granite   => "▓"
+}
+
+fn draw_water(edit frame: Frame, turn: Int) {
+  for x in edge - 2..columns {
+    frame.put(x, 0, "▄", ink(if (x + turn) % 5 == 0 { paint.foam } else { paint.spray }))
+  }
+
+  for y in cap_row..floor_row {
+    for x in edge - fall_columns..edge {
+      is_streak = speckle(x, y - turn) < 45
+      frame.put(
+        x,
+        y,
+        if is_streak { "║" } else { "│" },
+        ink(paint.foam, paint.river_blue.toward(paint.spray, if is_streak { 80 } else { 40 })),
+      )
+    }
+  }
+}
+
+// With no boulder in the way, the spray reaches the soft rock.
+fn draw_splash(edit frame: Frame, face: Int, turn: Int) {
+  for y in floor_row - 2..floor_row {
+    for x in edge..face {
+      if speckle(x - turn, y) < 25 * (y - floor_row + 3) { frame.put(x, y, "°", ink(paint.foam)) }
+    }
+  }
+
+  frame.put(
+    edge - 4,
+    floor_row,
+    if turn % 2 == 0 { "*°*°*" } else { "°*°*°" },
+    bold(paint.foam, paint.river_blue),
+  )
+}
