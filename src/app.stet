@@ -1,26 +1,39 @@
 // The state of the interface, and what the player can do to it.
-import ./game { Direction, Game }
+import ./game { Direction, Game, Outcome }
 import ./valley { River, Valley }
 
-pub type Screen = playing | paused
+// While a game is `ending`, the map stays up so that the player can see the last collapse.
+pub type Phase = playing | paused | ending(Outcome) | finished(Outcome)
 
-pub type App { pub readonly game: Game, pub readonly screen: Screen = :playing }
+pub type App { pub readonly game: Game, pub readonly phase: Phase = :playing }
 
 pub fn App.new(river: River, number: u32) -> App {
   App { game: Game.new(Valley.new(river, number)) }
 }
 
 pub fn App.swing(edit self, direction: Direction) {
-  if @screen is :playing { @game.swing(direction) }
+  if @phase is :playing { @game.swing(direction) }
 }
 
 pub fn App.advance(edit self) {
-  if @screen is :playing { @game.advance() }
+  if @phase is not :playing { return }
+
+  @game.advance()
+  if @game.outcome() is some(outcome) { @phase = :ending(outcome) }
 }
 
 pub fn App.toggle_pause(edit self) {
-  @screen = match @screen {
-    :playing => :paused
-    :paused => :playing
+  match @phase {
+    :playing => @phase = :paused
+    :paused => @phase = :playing
+    :ending(_) | :finished(_) => {}
   }
 }
+
+pub fn App.show_finish(edit self) {
+  if @phase is :ending(outcome) { @phase = :finished(outcome) }
+}
+
+pub fn App.retry(edit self) { self = App.new(@game.valley.river, @game.valley.number) }
+
+pub fn App.next_valley(edit self) { self = App.new(@game.valley.river, @game.valley.number +% 1) }

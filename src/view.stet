@@ -1,11 +1,13 @@
 // Which screen is shown, and what each key does.
 import extra/term_ui as ui
 import extra/tui { Frame }
-import ./app { App }
+import ./app { App, Phase }
+import ./finish_screen
 import ./paint { bold, ink }
 import ./play_screen
 
 const turn_time = 100ms
+const ending_time = 2s
 
 // The screens are laid out for this size. A taller terminal shows more of the valley.
 const page_columns = 80
@@ -21,8 +23,7 @@ pub fn show(edit app: App) {
       return
     }
 
-    handle_keys(edit app)
-    if app.screen is :playing and ui.every("turn", turn_time) { app.advance() }
+    handle_events(edit app)
     ui.canvas((edit frame) => draw(edit frame, app))
   })
 
@@ -33,23 +34,45 @@ fn is_typed(letters: Str) -> Bool {
   letters.char_list().any(letter => ui.is_pressed(:char(letter)))
 }
 
-fn handle_keys(edit app: App) {
+fn handle_events(edit app: App) {
   if ui.is_pressed(:left) or is_typed("aAhH") { app.swing(:left) }
   if ui.is_pressed(:right) or is_typed("dDlL") { app.swing(:right) }
   if is_typed(" pP") { app.toggle_pause() }
+
+  match app.phase {
+    :playing => if ui.every("turn", turn_time) { app.advance() }
+    :ending(_) => if ui.after("ending", ending_time) { app.show_finish() }
+
+    // A slip of the finger can't throw away a game that's running.
+    :paused | :finished(_) => {
+      if is_typed("rR") { app.retry() }
+      if is_typed("nN") { app.next_valley() }
+    }
+  }
 }
 
 fn draw(edit frame: Frame, app: App) {
   var page = paint.blank_frame(page_columns, frame.rows)
-  play_screen.draw(edit page, app.game)
-  match app.screen {
-    :playing =>
-      draw_keys(edit page, [("← →", "swing the current"), ("space", "pause"), ("q", "quit")])
-    :paused => draw_keys(edit page, [("space", "go on"), ("q", "quit")])
+  if app.phase is :finished(outcome) {
+    finish_screen.draw(edit page, app.game, outcome)
+  } else {
+    play_screen.draw(edit page, app.game)
   }
+
+  draw_keys(edit page, keys_in(app.phase))
 
   frame.put_frame(0, 0, paint.blank_frame(frame.columns, frame.rows))
   frame.put_frame((frame.columns - page_columns) / 2, 0, page)
+}
+
+fn keys_in(phase: Phase) -> List<(Str, Str)> {
+  match phase {
+    :playing => [("← →", "swing the current"), ("space", "pause"), ("q", "quit")]
+    :paused => [("Paused.  space", "go on"), ("r", "restart"), ("n", "next valley"), ("q", "quit")]
+    :ending(:reached_lake) => [("The lake breaks through!", "")]
+    :ending(:lost_village(_)) => [("A village has fallen!", "")]
+    :finished(_) => [("r", "try again"), ("n", "next valley"), ("q", "quit")]
+  }
 }
 
 fn draw_keys(edit frame: Frame, keys: [(Str, Str)]) {

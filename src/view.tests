@@ -46,7 +46,7 @@ test "nothing moves during a pause" {
   var player = Player.new()
   paused = player.press(" ")
   player.wait(10)
-  expect player.press(left) == paused
+  expect player.press(left) == paused and paused.contains("Paused")
 
   _ = player.press(" ")
   player.wait(1)
@@ -66,4 +66,22 @@ test "the game waits while the terminal is too small, and can still be quit" {
   player.session.resize((20, 10))
   _ = player.press("q")
   expect player.session.has_quit()
+}
+
+test "the last collapse is shown for two seconds, and then the gorge" {
+  var player = Player.new()
+  while player.app.phase is :playing { player.app.advance() }
+  expect player.press("r ").contains("A village has fallen!")
+  player.wait(19)
+  expect player.look().contains("A village has fallen!")
+  player.wait(1)
+  expect player.look().contains("Gorsey fell into the gorge")
+  expect player.press("r").contains("valley 1 ") and player.app.game.year == 0
+}
+
+test "a game can only be abandoned from a pause" {
+  var player = Player.new()
+  player.wait(3)
+  expect player.press("rn").contains("year 15")
+  expect player.press(" n").contains("valley 2 ") and player.app.game.year == 0
 }

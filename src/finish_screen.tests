@@ -1,0 +1,45 @@
+import ./pilots { Pilot }
+import ./valley { River, Valley }
+
+fn finish_text(game: Game) -> Text {
+  var frame = Frame.new((80, 24))
+  draw(edit frame, game, game.outcome() else panic("the game isn't over"))
+  frame.text()
+}
+
+// The columns of the picture that show some of the gorge.
+fn carved_columns(text: Str) -> Set<Int> {
+  var columns = Set<Int>()
+  for line in text.lines() {
+    for x, mark in line.char_list() {
+      if mark is '█' | '▀' | '▄' { columns.add(x) }
+    }
+  }
+
+  columns
+}
+
+test ages_text {
+  0      => "0.0 ages"
+  995    => "0.9 ages"
+  12_340 => "12.3 ages"
+}
+
+test "a win shows its ages, and a gorge from the mouth to the lake" {
+  game = Pilot.steady.play(Game.new(Valley.new(each(River.all), 1)))
+  text = finish_text(game)
+  expect text.contains(
+    "reached the lake in {ages_text(game.year)} ({game.year.with_commas()} years)"
+  )
+  expect text.contains("{game.falls.size} blocks fell")
+    and text.contains("⌂")
+    and not text.contains("X")
+  expect carved_columns(text).size == valley_columns
+}
+
+test "a loss names the village and marks it, and the gorge stops there" {
+  game = Pilot.idle.play(Game.new(Valley.new(:beck, 1)))
+  text = finish_text(game)
+  expect text.contains("Gorsey fell into the gorge") and text.contains("X")
+  expect carved_columns(text).size < valley_columns / 2
+}
