@@ -1,14 +1,20 @@
 // The state of the interface, and what the player can do to it.
+import ./deal { Deal }
 import ./game { Direction, Game, Outcome }
-import ./valley { River, Valley }
+import ./valley { River }
 
 // While a game is `ending`, the map stays up so that the player can see the last collapse.
 pub type Phase = playing | paused | ending(Outcome) | finished(Outcome)
 
-pub type App { pub readonly game: Game, pub readonly phase: Phase = :playing }
+pub type App {
+  pub readonly deal: Deal,
+  pub readonly game: Game,
+  pub readonly phase: Phase = :playing,
+}
 
 pub fn App.new(river: River, number: u32) -> App {
-  App { game: Game.new(Valley.new(river, number)) }
+  dealt = Deal.new(river, number)
+  App { game: Game.new(dealt.valley), deal: dealt }
 }
 
 pub fn App.swing(edit self, direction: Direction) {
@@ -34,6 +40,9 @@ pub fn App.show_finish(edit self) {
   if @phase is :ending(outcome) { @phase = :finished(outcome) }
 }
 
-pub fn App.retry(edit self) { self = App.new(@game.valley.river, @game.valley.number) }
+pub fn App.retry(edit self) {
+  @game = Game.new(@deal.valley)
+  @phase = :playing
+}
 
 pub fn App.next_valley(edit self) { self = App.new(@game.valley.river, @game.valley.number +% 1) }

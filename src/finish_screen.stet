@@ -1,6 +1,7 @@
 // The screen after a game: the whole gorge, from the mouth on the left to the lake on the right,
 // colored by the age in which each part was carved.
 import extra/tui { Frame }
+import ./deal { Deal }
 import ./game { Game, Outcome, years_per_age }
 import ./grid { Spot, row_of, spot_at, width }
 import ./paint { Rgb, bold, ink }
@@ -16,7 +17,7 @@ const picture_top = 4
 const age_colors =
   [0xfff0b0, 0xffc060, 0xff8850, 0xf06088, 0xc078f0, 0x70d8ff].map(hex => paint.rgb(u32(hex)))
 
-pub fn draw(edit frame: Frame, game: Game, outcome: Outcome) {
+pub fn draw(edit frame: Frame, game: Game, outcome: Outcome, dealt: Deal) {
   draw_verdict(edit frame, game, outcome)
   draw_picture(edit frame, game)
   draw_ages(edit frame, game, picture_top + picture_rows)
@@ -32,6 +33,25 @@ pub fn draw(edit frame: Frame, game: Game, outcome: Outcome) {
     "{game.falls.size - boulders} ground to gravel, and {boulders} still lying in the gorge.",
     ink(paint.slate),
   )
+
+  if outcome is :reached_lake {
+    draw_standing(edit frame, game.year, dealt, picture_top + picture_rows + 4)
+  }
+}
+
+fn draw_standing(edit frame: Frame, years: Size, dealt: Deal, y: Int) {
+  frame.put(1, y, praise(years, dealt), bold(paint.amber))
+  frame.append(" Par is {ages_text(dealt.par_years)}", ink(paint.chalk))
+  if dealt.expert_years is some(expert) {
+    frame.append(", and an expert takes {ages_text(expert)}", ink(paint.chalk))
+  }
+
+  frame.append(".", ink(paint.chalk))
+}
+
+fn praise(years: Size, dealt: Deal) -> Str {
+  if dealt.expert_years is some(expert) and years <= expert { return "A river of legend!" }
+  if years <= dealt.par_years { "A swift river!" } else { "A patient river." }
 }
 
 // Rounds down to a tenth of an age.

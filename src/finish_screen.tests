@@ -3,7 +3,12 @@ import ./valley { River, Valley }
 
 fn finish_text(game: Game) -> Text {
   var frame = Frame.new((80, 24))
-  draw(edit frame, game, game.outcome() else panic("the game isn't over"))
+  draw(
+    edit frame,
+    game,
+    game.outcome() else panic("the game isn't over"),
+    Deal.new(game.valley.river, game.valley.number),
+  )
   frame.text()
 }
 
@@ -42,4 +47,15 @@ test "a loss names the village and marks it, and the gorge stops there" {
   text = finish_text(game)
   expect text.contains("Gorsey fell into the gorge") and text.contains("X")
   expect carved_columns(text).size < valley_columns / 2
+}
+
+test "a win is measured against par and the expert" {
+  dealt = Deal.new(:beck, 1)
+  expert = dealt.expert_years else panic("the nimble pilot wins this valley")
+  expect praise(expert, dealt) == "A river of legend!"
+  expect praise(each(expert + 5, dealt.par_years), dealt) == "A swift river!"
+  expect praise(dealt.par_years + 5, dealt) == "A patient river."
+
+  text = finish_text(Pilot.steady.play(Game.new(dealt.valley)))
+  expect text.contains("A swift river! Par is 7.4 ages, and an expert takes 6.7 ages.")
 }

@@ -54,7 +54,7 @@ fn handle_events(edit app: App) {
 fn draw(edit frame: Frame, app: App) {
   var page = paint.blank_frame(page_columns, frame.rows)
   if app.phase is :finished(outcome) {
-    finish_screen.draw(edit page, app.game, outcome)
+    finish_screen.draw(edit page, app.game, outcome, app.deal)
   } else {
     play_screen.draw(edit page, app.game)
   }

@@ -1,4 +1,5 @@
-// Players for tests. Like a person, they only see the game, and press a key every few turns.
+// Automatic players, which try a valley out before it's dealt. Like a person, they only see the
+// game, and press a key every few turns.
 import ./game { Direction, Game }
 import ./grid { column_of, row_of }
 import ./lip { Ledge }
@@ -6,10 +7,10 @@ import ./lip { Ledge }
 // `steady` presses on up the middle of the river. `nimble` is the same, but dodges boulders.
 pub type Pilot = idle | steady | nimble
 
-pub const turns_between_keys = 3
+const turns_between_keys = 3
 const rows_of_foresight = 3
 
-pub fn Pilot.choose(self, game: Game) -> Direction? {
+fn Pilot.choose(self, game: Game) -> Direction? {
   if self is :idle { return none }
 
   ahead = min(lip.head_row(game.cliff) + rows_of_foresight, game.valley.rows() - 1)

@@ -1,0 +1,13 @@
+test "most valleys are dealt as they are, and take a few minutes" {
+  set_time_limit(120s)
+  number = each(u32(0), 77, u32.max_value())
+  dealt = Deal.new(each(River.all), number)
+  expect dealt.valley.number == number
+  expect 6000 <= dealt.par_years <= 15_000
+}
+
+test "a valley that the steady pilot loses is passed over" {
+  set_time_limit(120s)
+  expect years_to_win(:steady, Valley.new(:torrent, 190)) is none
+  expect Deal.new(:torrent, 190).valley.number == 191
+}
