@@ -3,18 +3,41 @@ import ./deal { Deal }
 import ./game { Direction, Game, Outcome }
 import ./valley { River }
 
-// While a game is `ending`, the map stays up so that the player can see the last collapse.
-pub type Phase = playing | paused | ending(Outcome) | finished(Outcome)
+// Behind the `title`, the game runs by itself as a demo. While a game is `ending`, the map stays up
+// so that the player can see the last collapse.
+pub type Phase = title | playing | paused | ending(Outcome) | finished(Outcome)
 
-pub type App {
-  pub readonly deal: Deal,
-  pub readonly game: Game,
-  pub readonly phase: Phase = :playing,
+pub type App { pub readonly deal: Deal, pub readonly game: Game, pub readonly phase: Phase }
+
+pub fn App.new(number: u32) -> App {
+  dealt = Deal.new(:beck, number)
+  App { game: Game.new(dealt.valley), deal: dealt, phase: :title }
 }
 
-pub fn App.new(river: River, number: u32) -> App {
-  dealt = Deal.new(river, number)
-  App { game: Game.new(dealt.valley), deal: dealt }
+pub fn App.start(edit self, river: River) { @start_valley(river, @deal.valley.number) }
+
+pub fn App.next_valley(edit self) { @start_valley(@deal.valley.river, @deal.valley.number +% 1) }
+
+fn App.start_valley(edit self, river: River, number: u32) {
+  @deal = Deal.new(river, number)
+  @retry()
+}
+
+pub fn App.retry(edit self) {
+  @game = Game.new(@deal.valley)
+  @phase = :playing
+}
+
+pub fn App.show_title(edit self) {
+  @game = Game.new(@deal.valley)
+  @phase = :title
+}
+
+pub fn App.advance_demo(edit self) {
+  if @phase is not :title { return }
+
+  @game.advance()
+  if @game.outcome() is not none { @show_title() }
 }
 
 pub fn App.swing(edit self, direction: Direction) {
@@ -32,17 +55,10 @@ pub fn App.toggle_pause(edit self) {
   match @phase {
     :playing => @phase = :paused
     :paused => @phase = :playing
-    :ending(_) | :finished(_) => {}
+    :title | :ending(_) | :finished(_) => {}
   }
 }
 
 pub fn App.show_finish(edit self) {
   if @phase is :ending(outcome) { @phase = :finished(outcome) }
 }
-
-pub fn App.retry(edit self) {
-  @game = Game.new(@deal.valley)
-  @phase = :playing
-}
-
-pub fn App.next_valley(edit self) { self = App.new(@game.valley.river, @game.valley.number +% 1) }

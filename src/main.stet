@@ -39,7 +39,7 @@ fn run_on_screen(edit app: App) -> ui.Ending {
 
 fn main() -> u8 {
   options = cli.read<Options>("waterfall") catch e { return cli.report(e) }
-  var app = App.new(:beck, options.valley else u32(Random.below(random_valleys)))
+  var app = App.new(options.valley else u32(Random.below(random_valleys)))
   ending = run_on_screen(edit app) catch e {
     return io.report(1, "waterfall: can't use the terminal: {e}")
   }

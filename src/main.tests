@@ -13,10 +13,10 @@ with Env = FakeEnv.new(),
 test "q quits, and the terminal is put back" {
   // If the q were lost, the program would rightly keep running.
   run_as_written()
-  Stdin.after(1s, "a")
+  Stdin.after(1s, "1")
   Stdin.after(2s, "q")
   expect main() == 0 and Terminal.mode is :normal
-  expect Stdout.out.contains("Alder Beck")
+  expect Stdout.out.contains("the river's flow")
 }
 
 test "Ctrl-C isn't a success" {
@@ -35,4 +35,18 @@ test "the terminal is put back after SIGTERM" {
 test "it says so if there's no terminal" {
   Terminal.attached = false
   expect main() == 1 and Log.lines.any(line => line.contains("can't use the terminal"))
+}
+
+test "--valley chooses the valley"
+    with Env = FakeEnv { vars: Map(), arguments: ["--valley", "42"] } {
+  run_as_written()
+  Stdin.after(1s, "2")
+  Stdin.after(2s, "q")
+  expect main() == 0 and Stdout.out.contains("valley 42")
+}
+
+test "a valley has to be a number"
+    with Env = FakeEnv { vars: Map(), arguments: ["--valley", "-1"] } {
+  run_as_written()
+  expect main() == 2
 }

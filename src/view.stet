@@ -5,6 +5,8 @@ import ./app { App, Phase }
 import ./finish_screen
 import ./paint { bold, ink }
 import ./play_screen
+import ./title_screen
+import ./valley { River }
 
 const turn_time = 100ms
 const ending_time = 2s
@@ -40,6 +42,12 @@ fn handle_events(edit app: App) {
   if is_typed(" pP") { app.toggle_pause() }
 
   match app.phase {
+    :title => {
+      if ui.every("demo", turn_time) { app.advance_demo() }
+      for at, river in River.all {
+        if is_typed("{at + 1}") { app.start(river) }
+      }
+    }
     :playing => if ui.every("turn", turn_time) { app.advance() }
     :ending(_) => if ui.after("ending", ending_time) { app.show_finish() }
 
@@ -47,16 +55,17 @@ fn handle_events(edit app: App) {
     :paused | :finished(_) => {
       if is_typed("rR") { app.retry() }
       if is_typed("nN") { app.next_valley() }
+      if is_typed("mM") { app.show_title() }
     }
   }
 }
 
 fn draw(edit frame: Frame, app: App) {
   var page = paint.blank_frame(page_columns, frame.rows)
-  if app.phase is :finished(outcome) {
-    finish_screen.draw(edit page, app.game, outcome, app.deal)
-  } else {
-    play_screen.draw(edit page, app.game)
+  match app.phase {
+    :title => title_screen.draw(edit page, app.game)
+    :playing | :paused | :ending(_) => play_screen.draw(edit page, app.game)
+    :finished(outcome) => finish_screen.draw(edit page, app.game, outcome, app.deal)
   }
 
   draw_keys(edit page, keys_in(app.phase))
@@ -67,11 +76,18 @@ fn draw(edit frame: Frame, app: App) {
 
 fn keys_in(phase: Phase) -> List<(Str, Str)> {
   match phase {
+    :title => [("1 2 3", "choose a river"), ("← →", "will swing the current"), ("q", "quit")]
     :playing => [("← →", "swing the current"), ("space", "pause"), ("q", "quit")]
-    :paused => [("Paused.  space", "go on"), ("r", "restart"), ("n", "next valley"), ("q", "quit")]
+    :paused => [
+      ("Paused.  space", "go on"),
+      ("r", "restart"),
+      ("n", "next valley"),
+      ("m", "menu"),
+      ("q", "quit"),
+    ]
     :ending(:reached_lake) => [("The lake breaks through!", "")]
     :ending(:lost_village(_)) => [("A village has fallen!", "")]
-    :finished(_) => [("r", "try again"), ("n", "next valley"), ("q", "quit")]
+    :finished(_) => [("r", "try again"), ("n", "next valley"), ("m", "menu"), ("q", "quit")]
   }
 }
 

@@ -7,7 +7,8 @@ const right = "\x1b[C"
 type Player { app: App, session: ui.Session }
 
 fn Player.new(size: (Int, Int) = (80, 24)) -> Player {
-  var player = Player { app: App.new(:beck, 1), session: ui.Session.new(size) }
+  var player = Player { app: App.new(1), session: ui.Session.new(size) }
+  player.app.start(:beck)
   _ = player.look()
   player
 }
@@ -84,4 +85,47 @@ test "a game can only be abandoned from a pause" {
   player.wait(3)
   expect player.press("rn").contains("year 15")
   expect player.press(" n").contains("valley 2 ") and player.app.game.year == 0
+}
+
+test "the menu starts any river from year 0, however long its demo has run" {
+  var player = Player.new()
+  expect player.press(" m").contains("U P S T R E A M")
+  for _ in 0..2000 { player.app.advance_demo() }
+  expect player.look().contains("choose a river")
+
+  (key, title) = each(("1", "Alder Beck"), ("2", "Heron Water"), ("3", "The Old Thunder"))
+  screen = player.press(key)
+  expect screen.contains("{title}, valley 1 ") and screen.contains("year 0")
+  expect screen.contains("limit {key}")
+}
+
+type Step = key(Key) | wait | resize(u8, u8)
+
+table Key | bytes: Str {
+  left    | "a"
+  right   | "d"
+  pause   | " "
+  restart | "r"
+  next    | "n"
+  menu    | "m"
+  beck    | "1"
+}
+
+type Steps = List<Step> where it.size <= 12
+
+test "any keys at any size leave a screen that fits, and don't quit" (steps: Steps) {
+  set_time_limit(120s)
+  var player = Player.new(), rows = 24
+  for step in steps {
+    match step {
+      :key(key) => _ = player.press(key.bytes)
+      :wait => player.wait(10)
+      :resize(columns, new_rows) => {
+        rows = new_rows
+        player.session.resize((columns, rows))
+      }
+    }
+
+    expect player.look().lines().size <= rows and not player.session.has_quit()
+  }
 }
