@@ -82,6 +82,12 @@ pub fn Game.overhang_of(self, village: Village) -> Int? {
   village.homes.map(home => @cliff.overhang(home)).max()
 }
 
+// Whether each home has a prop that the water has left behind for good.
+pub fn Game.has_passed(self, village: Village) -> Bool {
+  first_row_in_reach = lip.first_wet_row(@cliff) - @cliff.limit
+  village.homes.all(home => @cliff.props(home).any(prop => row_of(prop) < first_row_in_reach))
+}
+
 // Moves the main current to the next ledge, unless it's at that end of the lip.
 pub fn Game.swing(edit self, direction: Direction) {
   claim identical(self, Game { ..old self, main: @main })

@@ -78,3 +78,21 @@ test "time stops when the game is over" {
   later.advance()
   expect later.year == ended.year and later.cliff.rock == ended.cliff.rock
 }
+
+test "a village that has been passed stays safe, even if the player turns on it" {
+  set_time_limit(120s)
+  var game = new_game(each(River.all), 5)
+  village = game.valley.villages[0]
+  while not game.has_passed(village) {
+    expect game.outcome() is none
+    if Pilot.steady.choose(game) is some(direction) { game.swing(direction) }
+    game.advance()
+  }
+
+  direction = each(Direction.all)
+  for _ in 0..300 {
+    game.swing(direction)
+    game.advance()
+    expect game.has_passed(village) and game.overhang_of(village) is not none
+  }
+}

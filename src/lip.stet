@@ -17,6 +17,9 @@ pub fn head_row(cliff: Cliff) -> Size {
   )
 }
 
+// The gorge only grows, so the river will never again pour over a row before this one.
+pub fn first_wet_row(cliff: Cliff) -> Size { max(head_row(cliff) - wet_rows, 0) }
+
 // Returns the lip from left to right, with at most one ledge in a column. The gorge mustn't have
 // reached the last row.
 pub fn ledges(cliff: Cliff) -> List<Ledge> {

@@ -58,8 +58,8 @@ fn open_water_tile(game: Game, column: Int, row: Int) -> Tile {
 
 fn cap_tile(game: Game, spot: Spot) -> Tile {
   overhang = game.cliff.overhang(spot)
-  if game.valley.villages.any(village => village.homes.has(spot)) {
-    return home_tile(game, overhang)
+  if game.valley.villages.first_where(village => village.homes.has(spot)) is some(village) {
+    return home_tile(game, overhang, is_at_risk: overhang > 0 and not game.has_passed(village))
   }
 
   if spot == game.main_ledge().block { return main_ledge_tile }
@@ -78,7 +78,7 @@ fn cap_tile(game: Game, spot: Spot) -> Tile {
   }
 }
 
-fn home_tile(game: Game, overhang: Int) -> Tile {
+fn home_tile(game: Game, overhang: Int, is_at_risk: Bool) -> Tile {
   if overhang == 0 {
     return Tile { mark: "⌂⌂", style: bold(paint.night, paint.thatch) }
   }

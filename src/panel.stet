@@ -60,7 +60,8 @@ fn draw_villages(edit frame: Frame, game: Game, top: Int) {
     frame.put(0, top + at, "⌂ {village.name.pad_end(13)}", ink(paint.thatch))
     match game.overhang_of(village) {
       none => frame.append("fallen", bold(paint.alarm))
-      some(0) => frame.append("safe", ink(paint.slate))
+      some(_) if game.has_passed(village) => frame.append("safe for good", ink(paint.spray))
+      some(0) => frame.append("on solid rock", ink(paint.slate))
       some(overhang) => {
         color = if overhang == game.cliff.limit { paint.alarm } else { paint.amber }
         frame.append("overhang {overhang} of {game.cliff.limit}", bold(color))

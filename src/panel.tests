@@ -35,5 +35,6 @@ test "a village shows a warning for a second or more before it falls" {
 }
 
 test "the panel can be drawn once the lake is reached" {
-  expect panel_text(Pilot.steady.play(Game.new(Valley.new(:beck, 1)))).contains("Lake in 0 blocks")
+  text = panel_text(Pilot.steady.play(Game.new(Valley.new(:beck, 1))))
+  expect text.contains("Lake in 0 blocks") and text.count("safe for good") == 2
 }

@@ -10,7 +10,7 @@ pub type Pilot = idle | steady | nimble
 const turns_between_keys = 3
 const rows_of_foresight = 3
 
-fn Pilot.choose(self, game: Game) -> Direction? {
+pub fn Pilot.choose(self, game: Game) -> Direction? {
   if self is :idle { return none }
 
   ahead = min(lip.head_row(game.cliff) + rows_of_foresight, game.valley.rows() - 1)
