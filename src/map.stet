@@ -79,7 +79,7 @@ fn cap_tile(game: Game, spot: Spot) -> Tile {
 }
 
 fn home_tile(game: Game, overhang: Int, is_at_risk: Bool) -> Tile {
-  if overhang == 0 {
+  if not is_at_risk {
     return Tile { mark: "⌂⌂", style: bold(paint.night, paint.thatch) }
   }
 
@@ -130,7 +130,10 @@ fn surface_tile(game: Game, spot: Spot) -> Tile {
   }
 
   if game.valley.is_riverbed(spot) {
-    if is_left_dry(game, spot) { return Tile { mark: "  ", style: ink(ground, ground) } }
+    if is_left_dry(game, spot) {
+      return Tile { mark: "::", style: ink(ground.toward(paint.night, 25), ground) }
+    }
+
     if rock is :shale and speckle(column, row + turn_of(game) / 3) < 22 {
       return Tile { mark: "~ ", style: ink(paint.spray, ground) }
     }
