@@ -1,4 +1,5 @@
 // The state of the interface, and what the player can do to it.
+import cores
 import ./deal { Deal }
 import ./game { Direction, Game, Outcome }
 import ./valley { River }
@@ -19,7 +20,8 @@ pub fn App.start(edit self, river: River) { @start_valley(river, @deal.valley.nu
 pub fn App.next_valley(edit self) { @start_valley(@deal.valley.river, @deal.valley.number +% 1) }
 
 fn App.start_valley(edit self, river: River, number: u32) {
-  @deal = Deal.new(river, number)
+  // The pilots play whole games. This is only canceled when the program is stopping.
+  @deal = cores.compute(() => Deal.new(river, number)) else return
   @retry()
 }
 

@@ -105,9 +105,9 @@ pub fn Cliff.erode(edit self, streams: [Stream]) -> List<Spot> {
       and (@rock[spot] == (old @rock)[spot] or is_exposed(spot, streams, old @caps, @limit))
   }
 
-  wear(edit @rock, streams, @caps, @limit)
+  has_lost_prop = wear(edit @rock, streams, @caps, @limit)
   grind(edit @caps, streams)
-  collapse(edit @caps, @rock, @limit)
+  if has_lost_prop { collapse(edit @caps, @rock, @limit) } else { [] }
 }
 
 // A boulder can only shrink or turn to gravel, and nothing else that's down changes.
@@ -126,19 +126,25 @@ spec fn is_exposed(spot: Spot, streams: [Stream], caps: [Cap], limit: Int) -> Bo
   }
 }
 
-fn wear(edit rock: [Size], streams: [Stream], caps: [Cap], limit: Limit) {
+// Returns whether any prop was worn right through.
+fn wear(edit rock: [Size], streams: [Stream], caps: [Cap], limit: Limit) -> Bool {
+  claim result or every spot in 0..rock.size { (rock[spot] > 0) == ((old rock)[spot] > 0) }
   claim every spot in 0..rock.size {
     rock[spot] <= (old rock)[spot]
       and (rock[spot] == (old rock)[spot] or is_exposed(spot, streams, caps, limit))
   }
 
+  var has_lost_prop = false
   for stream in streams {
     if caps[stream.pool] is :boulder(_) { continue }
 
     // An earlier stream may have just taken this ledge's last prop.
     prop = first_prop(rock, stream.ledge, limit) else continue
     rock[prop] -= min(stream.units, rock[prop])
+    if rock[prop] == 0 { has_lost_prop = true }
   }
+
+  has_lost_prop
 }
 
 fn grind(edit caps: [Cap], streams: [Stream]) {
@@ -188,7 +194,13 @@ fn has_prop(rock: [Size], block: Spot, limit: Int) -> Bool {
   claim result == is_held(rock, block, limit)
 
   // Most of the valley is untouched, so this saves most of the searching.
-  rock[block] > 0 or not props_of(rock, block, limit).is_empty()
+  if rock[block] > 0 { return true }
+
+  for spot in max(block - limit * width, 0)..min(block + limit * width + 1, rock.size) {
+    if rock[spot] > 0 and steps_between(spot, block) <= limit { return true }
+  }
+
+  false
 }
 
 fn first_prop(rock: [Size], block: Spot, limit: Limit) -> Spot? {
