@@ -25,6 +25,7 @@ pub type Game {
   pub readonly main: Size,
 }
   claim @main < @ledges.size
+  claim @cliff.caps.size % width == 0
   claim @cliff.limit == @valley.river.limit
 
 pub fn Game.new(take valley: Valley) -> Game {
@@ -53,17 +54,21 @@ pub fn Game.rows_to_lake(self) -> Int { @cliff.rows() - 1 - lip.head_row(@cliff)
 // lost.
 pub fn Game.outcome(self) -> Outcome? {
   claim (result is some(:lost_village(_))) == not all_stand(@valley.villages, @cliff)
-  claim if result is some(:reached_lake) {
-    any spot in 0..@cliff.caps.size {
-      row_of(spot) == @cliff.rows() - 1 and @cliff.caps[spot] is not :standing
-    }
-  }
+  claim (result is some(:reached_lake))
+    == (all_stand(@valley.villages, @cliff) and is_breached(@cliff))
 
   if @valley.villages.find_where(village => @has_fallen(village)) is some(index) {
     return :lost_village(index)
   }
 
   if @rows_to_lake() == 0 { :reached_lake } else { none }
+}
+
+// Whether any of the last row, which holds back the lake, is down.
+spec fn is_breached(cliff: Cliff) -> Bool {
+  any spot in 0..cliff.caps.size {
+    spot >= cliff.caps.size - width and cliff.caps[spot] is not :standing
+  }
 }
 
 spec fn all_stand(villages: [Village], cliff: Cliff) -> Bool {

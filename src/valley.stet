@@ -39,6 +39,7 @@ pub type Valley {
   pub readonly rocks: List<Rock>,
   climates: List<Climate>,
 }
+  claim @rocks.size == @channels.size * width
 
 // The river swings out to this column, to pass a village on the inside of the bend.
 data Bend { column: Int, row: Int }
@@ -79,7 +80,7 @@ pub fn Valley.flow_in(self, age: Size) -> Size {
 
 // The rock as it is before the waterfall has moved.
 pub fn Valley.uncut_cliff(self) -> Cliff {
-  claim result.limit == @river.limit
+  claim result.limit == @river.limit and result.caps.size == @rows() * width
 
   rock = List<Size>.filled_by(@rocks.size, spot => if is_mouth(spot) {
     0
@@ -143,6 +144,8 @@ fn steps_from_bank(channels: [Channel], spot: Spot) -> F64 {
 }
 
 fn lay_rocks(edit rng: Rng, channels: [Channel], villages: [Village]) -> List<Rock> {
+  claim result.size == channels.size * width
+
   var rocks = List.filled_by(channels.size * width, spot => {
     if steps_from_bank(channels, spot) <= 1.5 { Rock.shale } else { Rock.sandstone }
   })
