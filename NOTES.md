@@ -13,4 +13,21 @@
 3. The water units along the lip always add up to the river's flow.
 4. Water that lands on a boulder doesn't wear the cliff, and only water grinds a boulder down.
 5. I win only by reaching the lake with every village standing.
-6. Every valley can be won, and none wins itself.
+6. Every valley that I'm dealt can be won, and none wins itself.
+
+## Other rules
+- The lip has at most one ledge in a column: the head of the gorge, and the side walls next to it. A
+  ledge dries up once its pool is more than two rows behind the head, and if the main current was on it,
+  that slides to the nearest ledge.
+- The water is divided 34 to 2 to 1 among the main current, each of its neighbors and each other ledge.
+  The main current takes what rounding leaves over.
+- Water wears one prop at a time: the nearest, and of those the weakest.
+- A boulder takes at least two seconds to grind. One that the lip leaves behind stays in the gorge.
+- The first age is mild. A wet age has 130% of the river's usual flow, and a dry one 80%.
+- A village that falls in the same turn as the lake is reached is still a loss.
+- A village is "safe for good" once each of its homes has a prop that the water can no longer reach.
+- If a valley fails the pilots' trial, as about one in a thousand does, the next number is dealt instead,
+  even with `--valley`. The number after the largest is 0.
+- Par is the time of a pilot that doesn't dodge rubble. The expert's time is that of one that does, and
+  is shown only if that pilot won, and was quicker.
+- Time stands still while the terminal is smaller than 80 by 24.
