@@ -10,6 +10,16 @@ pub type Deal {
   // How long it takes with dodging, if the nimble pilot managed that more quickly and safely.
   pub readonly expert_years: Size?,
 }
+  // The valley can be won, in the time that's shown as par.
+  claim wins_in(:steady, @valley, @par_years)
+  // It doesn't win itself.
+  claim Pilot.idle.play(Game.new(@valley)).outcome() is some(:lost_village(_))
+  claim if @expert_years is some(years) { years < @par_years and wins_in(:nimble, @valley, years) }
+
+spec fn wins_in(pilot: Pilot, valley: Valley, years: Int) -> Bool {
+  played = pilot.play(Game.new(valley))
+  played.outcome() is some(:reached_lake) and played.year == years
+}
 
 // Deals the first valley from this number on that a pilot can win, and that doesn't win itself.
 pub fn Deal.new(river: River, first_number: u32) -> Deal {

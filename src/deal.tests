@@ -1,3 +1,5 @@
+import ./valley { with_remote_villages }
+
 test "most valleys are dealt as they are, and take a few minutes" {
   set_time_limit(120s)
   number = each(u32(0), 77, u32.max_value())
@@ -10,4 +12,11 @@ test "a valley that the steady pilot loses is passed over" {
   set_time_limit(120s)
   expect years_to_win(:steady, Valley.new(:torrent, 190)) is none
   expect Deal.new(:torrent, 190).valley.number == 191
+}
+
+test "a valley that wins itself isn't dealt" {
+  set_time_limit(120s)
+  easy = with_remote_villages(Valley.new(:beck, 1))
+  expect years_to_win(:idle, easy) is not none and years_to_win(:steady, easy) is not none
+  expect try_out(easy) is none
 }

@@ -29,6 +29,8 @@ pub type Game {
   claim @cliff.limit == @valley.river.limit
 
 pub fn Game.new(take valley: Valley) -> Game {
+  claim identical(result.valley, valley) and result.year == 0
+
   uncut = valley.uncut_cliff()
   ledges = lip.ledges(uncut)
   Game { valley, cliff: uncut, main: nearest_ledge(ledges, width / 2), ledges }
@@ -105,6 +107,8 @@ pub fn Game.swing(edit self, direction: Direction) {
 
 // Lets one turn pass, unless the game is over.
 pub fn Game.advance(edit self) {
+  claim identical(@valley, old @valley)
+
   // A block that stays supported stands, and one that doesn't becomes a whole boulder.
   claim @cliff.caps.size == old @cliff.caps.size
   claim every spot in 0..@cliff.caps.size {

@@ -11,6 +11,8 @@ const turns_between_keys = 3
 const rows_of_foresight = 3
 
 pub fn Pilot.choose(self, game: Game) -> Direction? {
+  claim if self is :idle { result is none }
+
   if self is :idle { return none }
 
   ahead = min(lip.head_row(game.cliff) + rows_of_foresight, game.valley.rows() - 1)
@@ -28,6 +30,10 @@ fn Pilot.cost_of(self, ledge: Ledge, game: Game, goal: F64) -> F64 {
 }
 
 pub fn Pilot.play(self, take start: Game) -> Game {
+  claim result.outcome() is not none
+  claim identical(result.valley, start.valley)
+  claim if self is :idle { Game.swing never called }
+
   var played = start
   while played.outcome() is none {
     if @choose(played) is some(direction) { played.swing(direction) }

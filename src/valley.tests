@@ -1,3 +1,9 @@
+// No real valley is known to win itself, so this makes one, by moving every village to a corner.
+pub fn with_remote_villages(valley: Valley) -> Valley {
+  homes = homes_at(Bend { column: width + 3, row: 0 })
+  Valley { ..valley, villages: valley.villages.map(village => Village { ..village, homes }) }
+}
+
 test "a number always gives the same valley, and the next gives another" (
   river: River,
   number: u16,
