@@ -2,7 +2,7 @@
 //
 // The soft rock near a cap block holds it up, and each spot of it that does so is called a prop.
 // Water that pours over a block wears its props away, and it falls when the last of them has gone.
-import ./grid { Spot, steps_between, width }
+import ./grid { Spot, distance, steps_between, width }
 
 // How much water a boulder takes to grind down.
 pub const boulder_mass = 60
@@ -35,22 +35,33 @@ pub type Cliff {
     if @caps[spot] is :standing { is_held(@rock, spot, @limit) }
   }
 
-// Whether there's soft rock anywhere within `limit` steps. This spells out the distance itself, so
-// that a slip in `steps_between` can't change the rule too.
+// Whether there's soft rock anywhere within `limit` steps.
 pub spec fn is_held(rock: [Size], block: Int, limit: Int) -> Bool {
-  any spot in 0..rock.size {
-    rock[spot] > 0
-      and (spot % width - block % width).abs() + (spot / width - block / width).abs() <= limit
-  }
+  any spot in 0..rock.size { rock[spot] > 0 and distance(spot, block) <= limit }
 }
 
 // The river's mouth is wherever there's no rock.
 pub fn Cliff.new(limit: Limit, take rock: List<Size>) -> Cliff {
   claim result.limit == limit
-  claim result.caps.all(cap => cap is :standing | :mouth)
+  claim result.rock == rock
+  claim every spot, cap in result.caps {
+    cap == if rock[spot] > 0 { :standing } else { :mouth }
+  }
 
   caps = rock.map(strength => if strength > 0 { Cap.standing } else { Cap.mouth })
   Cliff { limit, rock, caps }
+}
+
+// Whether any of the cap is open, which gives the water somewhere to land.
+pub spec fn has_gorge(cliff: Cliff) -> Bool {
+  any spot in 0..cliff.caps.size { cliff.caps[spot] is not :standing }
+}
+
+// Whether any of the last row, which holds back the lake, is down.
+pub spec fn is_breached(cliff: Cliff) -> Bool {
+  any spot in 0..cliff.caps.size {
+    spot >= cliff.caps.size - width and cliff.caps[spot] is not :standing
+  }
 }
 
 pub fn Cliff.rows(self) -> Size { @caps.size / width }
@@ -90,6 +101,12 @@ pub fn Cliff.erode(edit self, streams: [Stream]) -> List<Spot> {
   claim every spot in 0..@caps.size {
     result.count(block => block == spot)
       == if (old @caps)[spot] is :standing and @caps[spot] is not :standing { 1 } else { 0 }
+  }
+
+  claim if result.is_empty() {
+    every spot in 0..@caps.size {
+      (@caps[spot] is :standing) == ((old @caps)[spot] is :standing)
+    }
   }
 
   // Only water that lands on a boulder grinds it.

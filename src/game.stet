@@ -1,7 +1,7 @@
 // One game: the passing years, the player's main current, and how it ends.
-import ./cliff { Cliff, Stream, boulder_mass, is_ground_from, is_held }
+import ./cliff { Cliff, Stream, boulder_mass, has_gorge, is_breached, is_ground_from, is_held }
 import ./grid { Spot, column_of, row_of, width }
-import ./lip { Ledge }
+import ./lip { Ledge, is_lip }
 import ./valley { Valley, Village }
 
 pub const years_per_turn = 5
@@ -27,6 +27,9 @@ pub type Game {
   claim @main < @ledges.size
   claim @cliff.caps.size % width == 0
   claim @cliff.limit == @valley.river.limit
+  claim has_gorge(@cliff)
+  // The last collapse of a won game leaves the ledges as they were.
+  claim is_breached(@cliff) or is_lip(@ledges, @cliff)
 
 pub fn Game.new(take valley: Valley) -> Game {
   claim identical(result.valley, valley) and result.year == 0
@@ -50,7 +53,7 @@ pub fn Game.streams(self) -> List<Stream> {
 
 pub fn Game.main_ledge(self) -> Ledge { @ledges[@main] }
 
-pub fn Game.rows_to_lake(self) -> Int { @cliff.rows() - 1 - lip.head_row(@cliff) }
+pub fn Game.rows_to_lake(self) -> Int { lip.rows_to_lake(@cliff) }
 
 // Returns none while the game is going on. A village that falls as the lake is reached is still
 // lost.
@@ -64,13 +67,6 @@ pub fn Game.outcome(self) -> Outcome? {
   }
 
   if @rows_to_lake() == 0 { :reached_lake } else { none }
-}
-
-// Whether any of the last row, which holds back the lake, is down.
-spec fn is_breached(cliff: Cliff) -> Bool {
-  any spot in 0..cliff.caps.size {
-    spot >= cliff.caps.size - width and cliff.caps[spot] is not :standing
-  }
 }
 
 spec fn all_stand(villages: [Village], cliff: Cliff) -> Bool {
@@ -131,7 +127,7 @@ pub fn Game.advance(edit self) {
   for block in fallen { @falls.push(Fall { block, year: @year }) }
 
   // Once the last row is breached, there's no ledge left behind it.
-  if not fallen.is_empty() and @rows_to_lake() > 0 {
+  if not fallen.is_empty() and lip.rows_to_lake(@cliff) > 0 {
     column = column_of(@ledges[@main].block)
     ledges = lip.ledges(@cliff)
     @main = nearest_ledge(ledges, column)
@@ -140,8 +136,13 @@ pub fn Game.advance(edit self) {
 }
 
 // The main current stays in its column, and slides to the nearest ledge if that one dries up.
-fn nearest_ledge(ledges: [Ledge], column: Int) -> Size {
+fn nearest_ledge(ledges: [Ledge], column: Size) -> Size {
+  proved require not ledges.is_empty()
+  claim never panics
   claim result < ledges.size
+  claim every ledge in ledges {
+    (ledges[result].block % width - column).abs() <= (ledge.block % width - column).abs()
+  }
 
   ledges.find_min_by(ledge => (column_of(ledge.block) - column).abs())
     else panic("the head of the gorge always has a ledge")

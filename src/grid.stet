@@ -16,8 +16,15 @@ pub fn column_of(spot: Spot) -> Size { spot % width }
 
 pub fn row_of(spot: Spot) -> Size { spot / width }
 
-// Counts the steps along and across the valley. A diagonal takes two.
+// The steps along and across the valley. A diagonal takes two. Claims use this and not
+// `steps_between`, so that a slip in the code can't change the rules too.
+pub spec fn distance(a: Int, b: Int) -> Int {
+  (a % width - b % width).abs() + (a / width - b / width).abs()
+}
+
 pub fn steps_between(a: Spot, b: Spot) -> Int {
+  claim result == distance(a, b)
+
   (column_of(a) - column_of(b)).abs() + (row_of(a) - row_of(b)).abs()
 }
 

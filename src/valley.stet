@@ -2,7 +2,7 @@
 // climate. None of this changes during a game.
 import math { pi }
 import random { Rng }
-import ./cliff { Cliff, Limit }
+import ./cliff { Cliff, Limit, has_gorge, is_breached }
 import ./grid { Spot, column_of, row_of, spot_at, width }
 
 // A larger overhang limit means more rock to clear for each block, and a wider gorge.
@@ -40,6 +40,7 @@ pub type Valley {
   climates: List<Climate>,
 }
   claim @rocks.size == @channels.size * width
+  claim @channels.size > mouth_rows
 
 // The river swings out to this column, to pass a village on the inside of the bend.
 data Bend { column: Int, row: Int }
@@ -81,6 +82,7 @@ pub fn Valley.flow_in(self, age: Size) -> Size {
 // The rock as it is before the waterfall has moved.
 pub fn Valley.uncut_cliff(self) -> Cliff {
   claim result.limit == @river.limit and result.caps.size == @rows() * width
+  claim has_gorge(result) and not is_breached(result)
 
   rock = List<Size>.filled_by(@rocks.size, spot => if is_mouth(spot) {
     0
@@ -88,7 +90,9 @@ pub fn Valley.uncut_cliff(self) -> Cliff {
     @rocks[spot].strength
   })
 
-  Cliff.new(@river.limit, rock)
+  uncut = Cliff.new(@river.limit, rock)
+  prove uncut.caps[middle] is :mouth
+  uncut
 }
 
 fn is_mouth(spot: Spot) -> Bool {
