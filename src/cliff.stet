@@ -37,7 +37,11 @@ pub type Cliff {
 
 // Whether there's soft rock anywhere within `limit` steps.
 pub spec fn is_held(rock: [Size], block: Int, limit: Int) -> Bool {
-  any spot in 0..rock.size { rock[spot] > 0 and distance(spot, block) <= limit }
+  any spot in 0..rock.size { is_prop(rock, spot, block, limit) }
+}
+
+pub spec fn is_prop(rock: [Size], spot: Int, block: Int, limit: Int) -> Bool {
+  0 <= spot < rock.size and rock[spot] > 0 and distance(spot, block) <= limit
 }
 
 // The river's mouth is wherever there's no rock.
@@ -227,7 +231,10 @@ fn first_prop(rock: [Size], block: Spot, limit: Limit) -> Spot? {
 fn props_of(rock: [Size], block: Spot, limit: Int) -> List<Spot> {
   require 0 <= limit <= 3
   claim result.is_empty() == not is_held(rock, block, limit)
-  claim every prop in result { prop < rock.size and steps_between(prop, block) <= limit }
+  claim every prop in result { is_prop(rock, prop, block, limit) }
+  claim every spot in 0..rock.size {
+    if is_prop(rock, spot, block, limit) { result.has(spot) }
+  }
 
   var props = List<Spot>()
   for spot in max(block - limit * width, 0)..min(block + limit * width + 1, rock.size) {

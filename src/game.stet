@@ -1,7 +1,9 @@
 // One game: the passing years, the player's main current, and how it ends.
-import ./cliff { Cliff, Stream, boulder_mass, has_gorge, is_breached, is_ground_from, is_held }
+import ./cliff {
+  Cliff, Stream, boulder_mass, has_gorge, is_breached, is_ground_from, is_held, is_prop,
+}
 import ./grid { Spot, column_of, row_of, width }
-import ./lip { Ledge, is_lip }
+import ./lip { Ledge, is_lip, is_uncut_beyond }
 import ./valley { Valley, Village }
 
 pub const years_per_turn = 5
@@ -31,6 +33,23 @@ pub type Game {
   // The last collapse of a won game leaves the ledges as they were.
   claim is_breached(@cliff) or is_lip(@ledges, @cliff)
 
+  // "Safe for good" is never taken back, whatever the player does.
+  claim every method {
+    every block in 0..(old @cliff).caps.size {
+      if is_safe(old @cliff, block) { is_safe(@cliff, block) }
+    }
+  }
+
+// A standing block that has a prop too far behind the head of the gorge for any ledge to reach.
+pub spec fn is_safe(cliff: Cliff, block: Int) -> Bool {
+  0 <= block < cliff.caps.size
+    and cliff.caps[block] is :standing
+    and any prop in 0..cliff.rock.size {
+      is_prop(cliff.rock, prop, block, cliff.limit)
+        and not is_uncut_beyond(cliff, prop / width + cliff.limit + 2)
+    }
+}
+
 pub fn Game.new(take valley: Valley) -> Game {
   claim identical(result.valley, valley) and result.year == 0
 
@@ -47,6 +66,11 @@ pub fn Game.flow(self) -> Size { @valley.flow_in(@age()) }
 pub fn Game.streams(self) -> List<Stream> {
   claim result.sum(stream => stream.units) == @flow()
   claim result.size == @ledges.size
+  claim every at, stream in result {
+    stream.ledge == @ledges[at].block and stream.pool == @ledges[at].pool
+  }
+
+  claim every stream in result { stream.units <= result[@main].units }
 
   lip.divide(@flow(), @ledges, @main)
 }
@@ -87,6 +111,10 @@ pub fn Game.overhang_of(self, village: Village) -> Int? {
 
 // Whether each home has a prop that the water has left behind for good.
 pub fn Game.has_passed(self, village: Village) -> Bool {
+  claim if all_stand([village], @cliff) {
+    result == every home in village.homes { is_safe(@cliff, home) }
+  }
+
   first_row_in_reach = lip.first_wet_row(@cliff) - @cliff.limit
   village.homes.all(home => @cliff.props(home).any(prop => row_of(prop) < first_row_in_reach))
 }

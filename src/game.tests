@@ -81,18 +81,21 @@ test "time stops when the game is over" {
 
 test "a village that has been passed stays safe, even if the player turns on it" {
   set_time_limit(120s)
-  var game = new_game(each(River.all), 5)
-  village = game.valley.villages[0]
-  while not game.has_passed(village) {
-    expect game.outcome() is none
-    if Pilot.steady.choose(game) is some(direction) { game.swing(direction) }
-    game.advance()
-  }
+  var game = new_game(each(River.all), u32(each(5, 6)))
+  for village in copy game.valley.villages {
+    while not game.has_passed(village) {
+      expect game.outcome() is none
+      if Pilot.steady.choose(game) is some(direction) { game.swing(direction) }
+      game.advance()
+    }
 
-  direction = each(Direction.all)
-  for _ in 0..300 {
-    game.swing(direction)
-    game.advance()
-    expect game.has_passed(village) and game.overhang_of(village) is not none
+    for direction in Direction.all {
+      var turned = copy game
+      for _ in 0..300 {
+        turned.swing(direction)
+        turned.advance()
+        expect turned.has_passed(village) and turned.overhang_of(village) is not none
+      }
+    }
   }
 }
