@@ -21,7 +21,8 @@
   that slides to the nearest ledge.
 - The water is divided 34 to 2 to 1 among the main current, each of its neighbors and each other ledge.
   The main current takes what rounding leaves over.
-- Water wears one prop at a time: the nearest, and of those the weakest.
+- Water wears one prop at a time: the nearest, and of those the weakest. A tie goes to the one furthest
+  downstream, and then to the left. What's left of a stream when its prop gives way is lost.
 - A boulder takes at least two seconds to grind. One that the lip leaves behind stays in the gorge.
 - The first age is mild. A wet age has 130% of the river's usual flow, and a dry one 80%.
 - A village that falls in the same turn as the lake is reached is still a loss.

@@ -113,18 +113,21 @@ pub fn Cliff.erode(edit self, streams: [Stream]) -> List<Spot> {
     }
   }
 
-  // Only water that lands on a boulder grinds it.
+  // Only water that lands on a boulder grinds it, by three units a turn at most.
   claim every spot in 0..@caps.size {
-    if (old @caps)[spot] is :boulder(_) and @caps[spot] != (old @caps)[spot] {
-      any stream in streams { stream.pool == spot and stream.units > 0 }
+    if (old @caps)[spot] is :boulder(mass) {
+      is_ground_by(water_on(spot, streams), mass, @caps[spot])
     }
   }
 
-  // Rock never grows back, and is only worn by a stream nearby that no boulder is in the way of.
+  claim @rock == worn(old @rock, streams, old @caps, @limit)
+
+  // Rock never grows back, and only loses as much as the water that gets past the boulders.
   claim every spot in 0..@rock.size {
-    @rock[spot] <= (old @rock)[spot]
-      and (@rock[spot] == (old @rock)[spot] or is_exposed(spot, streams, old @caps, @limit))
+    0 <= (old @rock)[spot] - @rock[spot] <= water_near(spot, streams, old @caps, @limit)
   }
+
+  claim (old @rock).sum() - @rock.sum() <= unshielded_water(streams, old @caps)
 
   has_lost_prop = wear(edit @rock, streams, @caps, @limit)
   grind(edit @caps, streams)
@@ -139,21 +142,63 @@ pub spec fn is_ground_from(before: Cap, after: Cap) -> Bool {
   }
 }
 
-spec fn is_exposed(spot: Spot, streams: [Stream], caps: [Cap], limit: Int) -> Bool {
-  any stream in streams {
-    stream.pool < caps.size
-      and caps[stream.pool] is not :boulder(_)
-      and steps_between(spot, stream.ledge) <= limit
+pub spec fn is_ground_by(water: Int, mass: Int, after: Cap) -> Bool {
+  left = mass - min(water, 3)
+  if left > 0 { after is :boulder(now) and now == left } else { after is :gravel }
+}
+
+pub spec fn water_on(pool: Int, streams: [Stream]) -> Int {
+  streams.filter(stream => stream.pool == pool).sum(stream => stream.units)
+}
+
+pub spec fn is_shielded(stream: Stream, caps: [Cap]) -> Bool {
+  stream.pool < caps.size and caps[stream.pool] is :boulder(_)
+}
+
+pub spec fn unshielded_water(streams: [Stream], caps: [Cap]) -> Int {
+  streams.sum(stream => if is_shielded(stream, caps) { 0 } else { stream.units })
+}
+
+// The unshielded water that pours over the blocks that this spot could hold up.
+pub spec fn water_near(spot: Int, streams: [Stream], caps: [Cap], limit: Int) -> Int {
+  streams.sum(stream => {
+    if is_shielded(stream, caps) or distance(spot, stream.ledge) > limit { 0 } else { stream.units }
+  })
+}
+
+// The rock after a turn. A stream that lands on a boulder does nothing to it, and each of the
+// others in order takes its units from one prop of its ledge.
+pub spec fn worn(rock: [Size], streams: [Stream], caps: [Cap], limit: Int) -> [Size] {
+  claim result.size == rock.size
+
+  stream = streams.last() else return rock
+  before = worn(rock, streams[..streams.size - 1], caps, limit)
+  if is_shielded(stream, caps) { return before }
+
+  prop = range_list(0, before.size)
+      .find_where(spot => is_worn_first(before, spot, stream.ledge, limit))
+    else return before
+  before.with_item_at(prop, max(before[prop] - stream.units, 0))
+}
+
+// The nearest prop is worn first, then the weakest, and then the one that's first on the grid.
+pub spec fn is_worn_first(rock: [Size], prop: Int, block: Int, limit: Int) -> Bool {
+  is_prop(rock, prop, block, limit) and every other in 0..rock.size {
+    if is_prop(rock, other, block, limit) {
+      (distance(prop, block), rock[prop], prop) <= (distance(other, block), rock[other], other)
+    }
   }
 }
 
 // Returns whether any prop was worn right through.
 fn wear(edit rock: [Size], streams: [Stream], caps: [Cap], limit: Limit) -> Bool {
   claim result or every spot in 0..rock.size { (rock[spot] > 0) == ((old rock)[spot] > 0) }
+  claim rock == worn(old rock, streams, caps, limit)
   claim every spot in 0..rock.size {
-    rock[spot] <= (old rock)[spot]
-      and (rock[spot] == (old rock)[spot] or is_exposed(spot, streams, caps, limit))
+    0 <= (old rock)[spot] - rock[spot] <= water_near(spot, streams, caps, limit)
   }
+
+  claim (old rock).sum() - rock.sum() <= unshielded_water(streams, caps)
 
   var has_lost_prop = false
   for stream in streams {
@@ -171,8 +216,9 @@ fn wear(edit rock: [Size], streams: [Stream], caps: [Cap], limit: Limit) -> Bool
 fn grind(edit caps: [Cap], streams: [Stream]) {
   claim every spot in 0..caps.size { is_ground_from((old caps)[spot], caps[spot]) }
   claim every spot in 0..caps.size {
-    caps[spot] == (old caps)[spot]
-      or any stream in streams { stream.pool == spot and stream.units > 0 }
+    if (old caps)[spot] is :boulder(mass) {
+      is_ground_by(water_on(spot, streams), mass, caps[spot])
+    }
   }
 
   for spot in 0..caps.size {
@@ -225,6 +271,9 @@ fn has_prop(rock: [Size], block: Spot, limit: Int) -> Bool {
 }
 
 fn first_prop(rock: [Size], block: Spot, limit: Limit) -> Spot? {
+  claim (result is not none) == is_held(rock, block, limit)
+  claim if result is some(prop) { is_worn_first(rock, prop, block, limit) }
+
   props_of(rock, block, limit).min_by(prop => (steps_between(prop, block), rock[prop]))
 }
 
@@ -234,6 +283,10 @@ fn props_of(rock: [Size], block: Spot, limit: Int) -> List<Spot> {
   claim every prop in result { is_prop(rock, prop, block, limit) }
   claim every spot in 0..rock.size {
     if is_prop(rock, spot, block, limit) { result.has(spot) }
+  }
+
+  claim every at in 0..result.size {
+    every later in at + 1..result.size { result[at] < result[later] }
   }
 
   var props = List<Spot>()

@@ -62,6 +62,20 @@ test "a boulder shields the cliff until it's ground down, and a flood is no quic
   expect cliff.rock != before
 }
 
+test "a shielded flood adds nothing to the trickle beside it" {
+  var cliff = even_cliff(2, 10)
+  while cliff.caps[ledge] is :standing { _ = cliff.pour(10) }
+  flood = Stream { ledge: spot_at(11, 2), pool: ledge, units: 1000 }
+  trickle = Stream { ledge: spot_at(12, 1), pool, units: 1 }
+
+  var trickled = copy cliff
+  _ = trickled.erode([trickle])
+  expect trickled.rock.sum() == cliff.rock.sum() - 1
+
+  _ = cliff.erode(each([flood, trickle], [trickle, flood]))
+  expect cliff.rock == trickled.rock
+}
+
 test "streams that land on one boulder grind it no faster than one does" {
   var cliff = even_cliff(1, 10)
   for _ in 0..4 { _ = cliff.pour(10) }

@@ -1,6 +1,7 @@
 // One game: the passing years, the player's main current, and how it ends.
 import ./cliff {
-  Cliff, Stream, boulder_mass, has_gorge, is_breached, is_ground_from, is_held, is_prop,
+  Cliff, Stream, boulder_mass, has_gorge, is_breached, is_ground_from, is_ground_by, is_held,
+  is_prop, unshielded_water, water_near, water_on, worn,
 }
 import ./grid { Spot, column_of, row_of, width }
 import ./lip { Ledge, is_lip, is_uncut_beyond }
@@ -146,6 +147,29 @@ pub fn Game.advance(edit self) {
     } else {
       is_ground_from((old @cliff).caps[spot], @cliff.caps[spot])
     }
+  }
+
+  // The water that `streams` gives, as the screen shows it, is just what wears and grinds.
+  spec before = old @cliff
+  spec streams = (old self).streams()
+  claim if (old self).outcome() is none {
+    @year == old @year + years_per_turn
+      and @cliff.rock == worn(before.rock, streams, before.caps, before.limit)
+      and every spot in 0..before.caps.size {
+        if before.caps[spot] is :boulder(mass) {
+          is_ground_by(water_on(spot, streams), mass, @cliff.caps[spot])
+        }
+      }
+  } else {
+    identical(self, old self)
+  }
+
+  // Water that lands on a boulder is lost to the cliff.
+  claim before.rock.sum() - @cliff.rock.sum() <= unshielded_water(streams, before.caps)
+  claim every spot in 0..before.rock.size {
+    0
+      <= before.rock[spot] - @cliff.rock[spot]
+      <= water_near(spot, streams, before.caps, before.limit)
   }
 
   if @outcome() is not none { return }
