@@ -128,6 +128,7 @@ pub fn Cliff.erode(edit self, streams: [Stream]) -> List<Spot> {
   }
 
   claim (old @rock).sum() - @rock.sum() <= unshielded_water(streams, old @caps)
+  claim if is_cutting(streams, old @rock, old @caps, @limit) { @rock.sum() < (old @rock).sum() }
 
   has_lost_prop = wear(edit @rock, streams, @caps, @limit)
   grind(edit @caps, streams)
@@ -151,6 +152,11 @@ pub spec fn water_on(pool: Int, streams: [Stream]) -> Int {
   streams.filter(stream => stream.pool == pool).sum(stream => stream.units)
 }
 
+pub proof fn each_stream_lands(streams: [Stream], at: Int) {
+  require 0 <= at < streams.size
+  claim water_on(streams[at].pool, streams) >= streams[at].units
+}
+
 pub spec fn is_shielded(stream: Stream, caps: [Cap]) -> Bool {
   stream.pool < caps.size and caps[stream.pool] is :boulder(_)
 }
@@ -164,6 +170,13 @@ pub spec fn water_near(spot: Int, streams: [Stream], caps: [Cap], limit: Int) ->
   streams.sum(stream => {
     if is_shielded(stream, caps) or distance(spot, stream.ledge) > limit { 0 } else { stream.units }
   })
+}
+
+// Whether any water gets past the boulders, from a ledge that has a prop.
+pub spec fn is_cutting(streams: [Stream], rock: [Size], caps: [Cap], limit: Int) -> Bool {
+  any stream in streams {
+    stream.units > 0 and not is_shielded(stream, caps) and is_held(rock, stream.ledge, limit)
+  }
 }
 
 // The rock after a turn. A stream that lands on a boulder does nothing to it, and each of the
@@ -199,6 +212,7 @@ fn wear(edit rock: [Size], streams: [Stream], caps: [Cap], limit: Limit) -> Bool
   }
 
   claim (old rock).sum() - rock.sum() <= unshielded_water(streams, caps)
+  claim if is_cutting(streams, old rock, caps, limit) { rock.sum() < (old rock).sum() }
 
   var has_lost_prop = false
   for stream in streams {

@@ -1,9 +1,9 @@
 // One game: the passing years, the player's main current, and how it ends.
 import ./cliff {
-  Cliff, Stream, boulder_mass, has_gorge, is_breached, is_ground_from, is_ground_by, is_held,
-  is_prop, unshielded_water, water_near, water_on, worn,
+  Cliff, Stream, boulder_mass, has_gorge, each_stream_lands, is_breached, is_ground_from,
+  is_ground_by, is_held, is_prop, unshielded_water, water_near, water_on, worn,
 }
-import ./grid { Spot, column_of, row_of, width }
+import ./grid { Spot, column_of, distance, row_of, width }
 import ./lip { Ledge, is_lip, is_uncut_beyond }
 import ./valley { Valley, Village }
 
@@ -72,6 +72,7 @@ pub fn Game.streams(self) -> List<Stream> {
   }
 
   claim every stream in result { stream.units <= result[@main].units }
+  claim result[@main].units > 0
 
   lip.divide(@flow(), @ledges, @main)
 }
@@ -123,6 +124,8 @@ pub fn Game.has_passed(self, village: Village) -> Bool {
 // Moves the main current to the next ledge, unless it's at that end of the lip.
 pub fn Game.swing(edit self, direction: Direction) {
   claim identical(self, Game { ..old self, main: @main })
+  claim @main
+    == if direction is :left { max(old @main - 1, 0) } else { min(old @main + 1, @ledges.size - 1) }
 
   match direction {
     :left => if @main > 0 { @main -= 1 }
@@ -172,9 +175,22 @@ pub fn Game.advance(edit self) {
       <= water_near(spot, streams, before.caps, before.limit)
   }
 
+  // The game never stalls: the main current wears some rock, or else grinds its boulder.
+  spec pool = (old self).main_ledge().pool
+  claim if (old self).outcome() is none {
+    if before.caps[pool] is :boulder(_) {
+      @cliff.caps[pool] != before.caps[pool]
+    } else {
+      @cliff.rock.sum() < before.rock.sum()
+    }
+  }
+
   if @outcome() is not none { return }
 
+  proof each_stream_lands(streams, @main)
+
   fallen = @cliff.erode(@streams())
+  proof safe_blocks_stay_safe(before, @cliff, streams)
   @year += years_per_turn
   for block in fallen { @falls.push(Fall { block, year: @year }) }
 
@@ -198,4 +214,32 @@ fn nearest_ledge(ledges: [Ledge], column: Size) -> Size {
 
   ledges.find_min_by(ledge => (column_of(ledge.block) - column).abs())
     else panic("the head of the gorge always has a ledge")
+}
+
+// Water only wears rock within the limit of a ledge, and every ledge is near the head of the gorge,
+// which never moves back.
+proof fn safe_blocks_stay_safe(before: Cliff, after: Cliff, streams: [Stream]) {
+  require after.limit == before.limit, after.caps.size == before.caps.size
+  require every stream in streams { is_uncut_beyond(before, stream.ledge / width + 2) }
+  require every spot in 0..before.caps.size {
+    before.rock[spot] - after.rock[spot] <= water_near(spot, streams, before.caps, before.limit)
+  }
+
+  require every spot in 0..before.caps.size {
+    (after.caps[spot] is :standing)
+      == (before.caps[spot] is :standing and is_held(after.rock, spot, after.limit))
+  }
+
+  claim every block in 0..before.caps.size {
+    if is_safe(before, block) { is_safe(after, block) }
+  }
+
+  prove every prop in 0..before.caps.size {
+    if not is_uncut_beyond(before, prop / width + before.limit + 2) {
+      after.rock[prop] >= before.rock[prop]
+    }
+  } by {
+    prove every stream in streams { distance(prop, stream.ledge) > before.limit }
+    prove water_near(prop, streams, before.caps, before.limit) == 0
+  }
 }

@@ -76,6 +76,8 @@ pub fn Valley.is_riverbed(self, spot: Spot) -> Bool { steps_from_bank(@channels,
 pub fn Valley.climate_in(self, age: Size) -> Climate { @climates[age % @climates.size] }
 
 pub fn Valley.flow_in(self, age: Size) -> Size {
+  claim result > 0
+
   @river.usual_flow * @climate_in(age).flow_percent / 100
 }
 
