@@ -107,6 +107,7 @@ pub fn Cliff.erode(edit self, streams: [Stream]) -> List<Spot> {
       == if (old @caps)[spot] is :standing and @caps[spot] is not :standing { 1 } else { 0 }
   }
 
+  claim @caps.count(cap => is_rubble(cap)) == (old @caps).count(cap => is_rubble(cap)) + result.size
   claim if result.is_empty() {
     every spot in 0..@caps.size {
       (@caps[spot] is :standing) == ((old @caps)[spot] is :standing)
@@ -135,6 +136,8 @@ pub fn Cliff.erode(edit self, streams: [Stream]) -> List<Spot> {
   if has_lost_prop { collapse(edit @caps, @rock, @limit) } else { [] }
 }
 
+pub spec fn is_rubble(cap: Cap) -> Bool { cap is :boulder(_) | :gravel }
+
 // A boulder can only shrink or turn to gravel, and nothing else that's down changes.
 pub spec fn is_ground_from(before: Cap, after: Cap) -> Bool {
   match before {
@@ -149,12 +152,11 @@ pub spec fn is_ground_by(water: Int, mass: Int, after: Cap) -> Bool {
 }
 
 pub spec fn water_on(pool: Int, streams: [Stream]) -> Int {
-  streams.filter(stream => stream.pool == pool).sum(stream => stream.units)
-}
+  claim every stream in streams {
+    if stream.pool == pool { result >= stream.units }
+  }
 
-pub proof fn each_stream_lands(streams: [Stream], at: Int) {
-  require 0 <= at < streams.size
-  claim water_on(streams[at].pool, streams) >= streams[at].units
+  streams.filter(stream => stream.pool == pool).sum(stream => stream.units)
 }
 
 pub spec fn is_shielded(stream: Stream, caps: [Cap]) -> Bool {
@@ -228,6 +230,7 @@ fn wear(edit rock: [Size], streams: [Stream], caps: [Cap], limit: Limit) -> Bool
 }
 
 fn grind(edit caps: [Cap], streams: [Stream]) {
+  claim caps.count(cap => is_rubble(cap)) == (old caps).count(cap => is_rubble(cap))
   claim every spot in 0..caps.size { is_ground_from((old caps)[spot], caps[spot]) }
   claim every spot in 0..caps.size {
     if (old caps)[spot] is :boulder(mass) {
@@ -258,6 +261,8 @@ fn collapse(edit caps: [Cap], rock: [Size], limit: Limit) -> List<Spot> {
   claim every spot in 0..caps.size {
     result.count(block => block == spot) == if caps[spot] == (old caps)[spot] { 0 } else { 1 }
   }
+
+  claim caps.count(cap => is_rubble(cap)) == (old caps).count(cap => is_rubble(cap)) + result.size
 
   var fallen = List<Spot>()
   for block in 0..caps.size {

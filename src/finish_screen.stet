@@ -22,15 +22,15 @@ pub fn draw(edit frame: Frame, game: Game, outcome: Outcome, dealt: Deal) {
   draw_picture(edit frame, game)
   draw_ages(edit frame, game, picture_top + picture_rows)
 
-  boulders = game.cliff.boulder_count()
+  tally = game.tally()
   frame.put(
     1,
     picture_top + picture_rows + 2,
-    "{game.falls.size.with_noun("block", "blocks")} fell: ",
+    "{tally.fallen.with_noun("block", "blocks")} fell: ",
     ink(paint.chalk),
   )
   frame.append(
-    "{game.falls.size - boulders} ground to gravel, and {boulders} still lying in the gorge.",
+    "{tally.gravel} ground to gravel, and {tally.boulders} still lying in the gorge.",
     ink(paint.slate),
   )
 

@@ -59,3 +59,17 @@ test "a win is measured against par and the expert" {
   text = finish_text(Pilot.steady.play(Game.new(dealt.valley)))
   expect text.contains("A swift river! Par is 7.4 ages, and an expert takes 6.7 ages.")
 }
+
+test "the gravel and the boulders are those in the gorge, and add up to the blocks that fell" {
+  set_time_limit(120s)
+  start = Game.new(Valley.new(each(River.all), 1))
+  game = each(Pilot.idle, Pilot.nimble).play(start)
+  fallen =
+    start.cliff.caps.count(cap => cap is :standing) - game.cliff.caps.count(cap => cap is :standing)
+  gravel = game.cliff.caps.count(cap => cap is :gravel)
+  boulders = game.cliff.caps.count(cap => cap is :boulder(_))
+  expect gravel > 0 and boulders > 0 and gravel + boulders == fallen
+  expect finish_text(game).contains(
+    " {fallen} blocks fell: {gravel} ground to gravel, and {boulders} still lying in the gorge."
+  )
+}

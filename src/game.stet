@@ -1,7 +1,7 @@
 // One game: the passing years, the player's main current, and how it ends.
 import ./cliff {
-  Cliff, Stream, boulder_mass, has_gorge, each_stream_lands, is_breached, is_ground_from,
-  is_ground_by, is_held, is_prop, unshielded_water, water_near, water_on, worn,
+  Cliff, Stream, boulder_mass, has_gorge, is_breached, is_ground_from, is_ground_by, is_held,
+  is_prop, is_rubble, unshielded_water, water_near, water_on, worn,
 }
 import ./grid { Spot, column_of, distance, row_of, width }
 import ./lip { Ledge, is_lip, is_uncut_beyond }
@@ -16,6 +16,9 @@ pub type Direction = left | right
 pub type Outcome = reached_lake | lost_village(Size)
 
 pub data Fall { block: Spot, year: Size }
+
+// How many blocks have fallen, and what has become of them.
+pub data Tally { fallen: Size, gravel: Size, boulders: Size }
 
 pub type Game {
   pub readonly valley: Valley,
@@ -33,6 +36,12 @@ pub type Game {
   claim has_gorge(@cliff)
   // The last collapse of a won game leaves the ledges as they were.
   claim is_breached(@cliff) or is_lip(@ledges, @cliff)
+
+  // Each block that has fallen is one boulder or its gravel, and there are no others.
+  claim @falls.size == @cliff.caps.count(cap => is_rubble(cap))
+  claim every spot, cap in @cliff.caps {
+    @falls.count(fall => fall.block == spot) == if is_rubble(cap) { 1 } else { 0 }
+  }
 
   // "Safe for good" is never taken back, whatever the player does.
   claim every method {
@@ -52,7 +61,7 @@ pub spec fn is_safe(cliff: Cliff, block: Int) -> Bool {
 }
 
 pub fn Game.new(take valley: Valley) -> Game {
-  claim identical(result.valley, valley) and result.year == 0
+  claim identical(result.valley, valley) and result.year == 0 and result.falls.is_empty()
 
   uncut = valley.uncut_cliff()
   ledges = lip.ledges(uncut)
@@ -80,6 +89,15 @@ pub fn Game.streams(self) -> List<Stream> {
 pub fn Game.main_ledge(self) -> Ledge { @ledges[@main] }
 
 pub fn Game.rows_to_lake(self) -> Int { lip.rows_to_lake(@cliff) }
+
+pub fn Game.tally(self) -> Tally {
+  claim result.gravel + result.boulders == result.fallen
+  claim result.gravel == @cliff.caps.count(cap => cap is :gravel)
+  claim result.boulders == @cliff.caps.count(cap => cap is :boulder(_))
+
+  boulders = @cliff.boulder_count()
+  Tally { fallen: @falls.size, gravel: @falls.size - boulders, boulders }
+}
 
 // Returns none while the game is going on. A village that falls as the lake is reached is still
 // lost.
@@ -187,12 +205,10 @@ pub fn Game.advance(edit self) {
 
   if @outcome() is not none { return }
 
-  proof each_stream_lands(streams, @main)
-
   fallen = @cliff.erode(@streams())
   proof safe_blocks_stay_safe(before, @cliff, streams)
   @year += years_per_turn
-  for block in fallen { @falls.push(Fall { block, year: @year }) }
+  record_falls(edit @falls, fallen, @year)
 
   // Once the last row is breached, there's no ledge left behind it.
   if not fallen.is_empty() and lip.rows_to_lake(@cliff) > 0 {
@@ -201,6 +217,16 @@ pub fn Game.advance(edit self) {
     @main = nearest_ledge(ledges, column)
     @ledges = ledges
   }
+}
+
+fn record_falls(edit falls: List<Fall>, blocks: [Spot], year: Size) {
+  claim falls.size == old falls.size + blocks.size
+  claim every spot: Int {
+    falls.count(fall => fall.block == spot)
+      == (old falls).count(fall => fall.block == spot) + blocks.count(block => block == spot)
+  }
+
+  for block in blocks { falls.push(Fall { block, year }) }
 }
 
 // The main current stays in its column, and slides to the nearest ledge if that one dries up.
