@@ -9,6 +9,13 @@ import ./valley { River }
 pub type Phase = title | playing | paused | ending(Outcome) | finished(Outcome)
 
 pub type App { pub readonly deal: Deal, pub readonly game: Game, pub readonly phase: Phase }
+  // The valley that's played is the one that passed the pilots' trial.
+  claim identical(@game.valley, @deal.valley)
+  // The player is told of a win or a loss exactly when the game has one.
+  claim match @phase {
+    :title | :playing | :paused => @game.outcome() is none
+    :ending(outcome) | :finished(outcome) => @game.outcome() == outcome
+  }
 
 pub fn App.new(number: u32) -> App {
   dealt = Deal.new(:beck, number)
@@ -21,8 +28,8 @@ pub fn App.next_valley(edit self) { @start_valley(@deal.valley.river, @deal.vall
 
 fn App.start_valley(edit self, river: River, number: u32) {
   // The pilots play whole games. This is only canceled when the program is stopping.
-  @deal = cores.compute(() => Deal.new(river, number)) else return
-  @retry()
+  dealt = cores.compute(() => Deal.new(river, number)) else return
+  self = App { game: Game.new(dealt.valley), deal: dealt, phase: :playing }
 }
 
 pub fn App.retry(edit self) {
@@ -39,7 +46,7 @@ pub fn App.advance_demo(edit self) {
   if @phase is not :title { return }
 
   @game.advance()
-  if @game.outcome() is not none { @show_title() }
+  if @game.outcome() is not none { @game = Game.new(@deal.valley) }
 }
 
 pub fn App.swing(edit self, direction: Direction) {

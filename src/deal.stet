@@ -23,6 +23,8 @@ spec fn wins_in(pilot: Pilot, valley: Valley, years: Int) -> Bool {
 
 // Deals the first valley from this number on that a pilot can win, and that doesn't win itself.
 pub fn Deal.new(river: River, first_number: u32) -> Deal {
+  claim result.valley.river == river
+
   var number = first_number
   loop {
     if try_out(Valley.new(river, number)) is some(dealt) { return dealt }

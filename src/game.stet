@@ -31,7 +31,7 @@ pub type Game {
   pub readonly main: Size,
 }
   claim @main < @ledges.size
-  claim @cliff.caps.size % width == 0
+  claim @cliff.caps.size == @valley.channels.size * width
   claim @cliff.limit == @valley.river.limit
   claim has_gorge(@cliff)
   // The last collapse of a won game leaves the ledges as they were.
@@ -62,6 +62,7 @@ pub spec fn is_safe(cliff: Cliff, block: Int) -> Bool {
 
 pub fn Game.new(take valley: Valley) -> Game {
   claim identical(result.valley, valley) and result.year == 0 and result.falls.is_empty()
+  claim all_stand(valley.villages, result.cliff) and not is_breached(result.cliff)
 
   uncut = valley.uncut_cliff()
   ledges = lip.ledges(uncut)
@@ -105,6 +106,9 @@ pub fn Game.outcome(self) -> Outcome? {
   claim (result is some(:lost_village(_))) == not all_stand(@valley.villages, @cliff)
   claim (result is some(:reached_lake))
     == (all_stand(@valley.villages, @cliff) and is_breached(@cliff))
+  claim if result is some(:lost_village(index)) {
+    index < @valley.villages.size and not all_stand([@valley.villages[index]], @cliff)
+  }
 
   if @valley.villages.find_where(village => @has_fallen(village)) is some(index) {
     return :lost_village(index)

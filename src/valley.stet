@@ -41,12 +41,19 @@ pub type Valley {
 }
   claim @rocks.size == @channels.size * width
   claim @channels.size > mouth_rows
+  claim @villages.size == @river.village_count
+  // Every village has its six homes on the grid, clear of the mouth.
+  claim every village in @villages {
+    village.homes.size == 6
+      and every home in village.homes { mouth_rows * width <= home < @rocks.size }
+  }
 
 // The river swings out to this column, to pass a village on the inside of the bend.
 data Bend { column: Int, row: Int }
 
 const middle = width / 2
 const rows_between_bends = 14
+const rows_after_bends = 11
 const mouth_rows = 2
 
 const village_names: List<Text> = [
@@ -55,6 +62,8 @@ const village_names: List<Text> = [
 ]
 
 pub fn Valley.new(river: River, number: u32) -> Valley {
+  claim result.river == river and result.number == number
+
   var rng = random.stream(number, Int(river))
   bends = choose_bends(edit rng, river.village_count)
   channels = channels_through(bends)
@@ -85,6 +94,7 @@ pub fn Valley.flow_in(self, age: Size) -> Size {
 pub fn Valley.uncut_cliff(self) -> Cliff {
   claim result.limit == @river.limit and result.caps.size == @rows() * width
   claim has_gorge(result) and not is_breached(result)
+  claim every spot in mouth_rows * width..result.caps.size { result.caps[spot] is :standing }
 
   rock = List<Size>.filled_by(@rocks.size, spot => if is_mouth(spot) {
     0
@@ -101,8 +111,14 @@ fn is_mouth(spot: Spot) -> Bool {
   row_of(spot) < mouth_rows and (column_of(spot) - middle).abs() <= 1
 }
 
+spec fn are_evenly_spaced(bends: [Bend]) -> Bool {
+  every at, bend in bends { (bend.row - (at + 1) * rows_between_bends).abs() <= 1 }
+}
+
 // The bends go left and right in turn.
 fn choose_bends(edit rng: Rng, count: Size) -> List<Bend> {
+  claim result.size == count and are_evenly_spaced(result)
+
   var bends = List<Bend>(), side = if rng.chance(0.5) { 1 } else { -1 }
   for nth in 1..=count {
     bends.push(Bend { column: middle + 4 * side, row: nth * rows_between_bends + rng.below(3) - 1 })
@@ -114,7 +130,10 @@ fn choose_bends(edit rng: Rng, count: Size) -> List<Bend> {
 
 // The river is narrowest at its bends, and widest halfway between them.
 fn channels_through(bends: [Bend]) -> List<Channel> {
-  outlet = Bend { column: middle, row: bends.size * rows_between_bends + 11 }
+  proved require are_evenly_spaced(bends)
+  claim result.size == bends.size * rows_between_bends + rows_after_bends
+
+  outlet = Bend { column: middle, row: bends.size * rows_between_bends + rows_after_bends }
   var channels = List<Channel>(), from = Bend { column: middle, row: 0 }
   for to in bends + [outlet] {
     for row in from.row..to.row {
@@ -134,6 +153,9 @@ fn channels_through(bends: [Bend]) -> List<Channel> {
 // A village is three blocks by two, and reaches the valley's middle line, so the waterfall has
 // to go around it.
 fn homes_at(bend: Bend) -> List<Spot> {
+  claim result.size == 6
+  claim every home in result { bend.row * width <= home < (bend.row + 2) * width }
+
   inward = (middle - bend.column).sign()
   var homes = List<Spot>()
   for row in bend.row..=bend.row + 1 {

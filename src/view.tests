@@ -1,5 +1,6 @@
 // A Session runs the view with no terminal.
 import ./grid { column_of }
+import ./pilots { Pilot }
 
 const left = "\x1b[D"
 const right = "\x1b[C"
@@ -78,6 +79,25 @@ test "the last collapse is shown for two seconds, and then the gorge" {
   player.wait(1)
   expect player.look().contains("Gorsey fell into the gorge")
   expect player.press("r").contains("valley 1 ") and player.app.game.year == 0
+}
+
+test "keys pressed at a person's pace win a dealt valley in par time" {
+  set_time_limit(120s)
+  var player = Player.new(), turn = 0
+  while player.app.phase is :playing {
+    if turn % 3 == 0 and Pilot.steady.choose(player.app.game) is some(direction) {
+      _ = player.press(if direction is :left { left } else { right })
+    }
+
+    player.wait(1)
+    turn += 1
+  }
+
+  expect player.app.game.year == player.app.deal.par_years
+  expect player.look().contains("The lake breaks through!")
+  player.wait(20)
+  expect player.look().contains("reached the lake in 7.4 ages")
+  expect player.look().contains("Every village stands.")
 }
 
 test "a game can only be abandoned from a pause" {
