@@ -1,0 +1,58 @@
+import ./samples { plain_overhang, sample_count, snapshots }
+import ./valley { River }
+
+// Reads the map back, as the mark that it shows for each spot that's in view.
+fn marks_on_map(game: Game) -> Map<Spot, Text> {
+  var frame = Frame.new((columns, 20)), marks = Map<Spot, Text>()
+  draw(edit frame, game)
+  top = max(lip.head_row(game.cliff) + 13, 17)
+  for y, line in frame.text().lines() {
+    if not (0 <= top - y < game.valley.rows()) { continue }
+
+    cells = line.pad_end(columns).char_list()
+    for column in 0..width {
+      marks[spot_at(column, top - y)] = "{cells[2 * column]}{cells[2 * column + 1]}"
+    }
+  }
+
+  marks
+}
+
+fn expect_true_block(game: Game, spot: Spot, mark: Str) {
+  overhang = plain_overhang(game, spot)
+  expect overhang <= game.valley.river.limit
+
+  if game.valley.villages.first_where(village => village.homes.has(spot)) is some(village) {
+    is_calm = overhang == 0 or game.has_passed(village)
+    expect mark == if is_calm { "⌂⌂" } else { "⌂{overhang}" }
+  } else if spot == game.main_ledge().block {
+    expect mark == "▼▼"
+  } else if game.ledges.any(ledge => ledge.block == spot) {
+    expect mark == "{overhang}▾"
+  } else if overhang > 0 and game.ledges.any(ledge => row_of(ledge.block) <= row_of(spot)) {
+    expect mark == "{overhang} "
+  } else {
+    expect is_scenery(mark)
+  }
+}
+
+fn is_scenery(mark: Str) -> Bool {
+  not mark.char_list().any(sign => sign is '0'..='9' | '⌂' | '▼' | '▾' | '(' | '●' | '•')
+}
+
+test "the map shows each block's true overhang, and each ledge, home and boulder" {
+  set_time_limit(120s)
+  for game in snapshots(each(River.all), each(0..sample_count)) {
+    marks = marks_on_map(game)
+    expect game.ledges.all(ledge => marks.has(ledge.block) and marks.has(ledge.pool))
+
+    for spot, mark in marks {
+      match game.cliff.caps[spot] {
+        :standing => expect_true_block(game, spot, mark)
+        :boulder(mass) => expect mark
+          == if mass > 40 { "()" } else if mass > 20 { "● " } else { "• " }
+        :gravel | :mouth => expect is_scenery(mark)
+      }
+    }
+  }
+}

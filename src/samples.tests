@@ -1,0 +1,69 @@
+// Games for the tests of several modules to look at, and plain ways to measure them. These don't
+// call the code that they're compared with.
+import random
+import ./game { Direction, Game }
+import ./pilots { Pilot }
+import ./valley { River, Valley }
+
+const columns = 23
+
+// A whole game is too slow to generate by the hundred, so the tests share this many on each river.
+pub const sample_count = 8
+
+// Plays a sample game to its end, and calls `look` before the first turn and after each one. The
+// player mostly follows the river, but now and then holds a key down for some seconds.
+pub fn wander(river: River, sample: Size, look: fn(Game)) {
+  var game = Game.new(Valley.new(river, u32(sample))), rng = random.new(u32(sample))
+  look(game)
+  while game.outcome() is none {
+    held = if rng.chance(0.25) { rng.choice(Direction.all) } else { none }
+    for _ in 0..=rng.below(60) {
+      if (held else Pilot.nimble.choose(game)) is some(direction) { game.swing(direction) }
+      game.advance()
+      look(game)
+      if game.outcome() is not none { return }
+    }
+  }
+}
+
+// Every 37th turn of a sample game, and its last.
+pub fn snapshots(river: River, sample: Size) -> List<Game> {
+  var games = List<Game>()
+  wander(river, sample, game => {
+    if game.year % (37 * 5) == 0 or game.outcome() is not none { games.push(game) }
+  })
+
+  games
+}
+
+// The steps from a block to each spot of soft rock that's left, up to four rows away.
+pub fn steps_to_rock(game: Game, block: Size) -> List<Int> {
+  var steps = List<Int>()
+  for row in block / columns - 4..=block / columns + 4 {
+    for column in 0..columns {
+      if game.cliff.rock.get(row * columns + column) is some(strength) and strength > 0 {
+        steps.push((row - block / columns).abs() + (column - block % columns).abs())
+      }
+    }
+  }
+
+  steps
+}
+
+pub fn plain_overhang(game: Game, block: Size) -> Int {
+  steps_to_rock(game, block).min() else panic("the block hangs in the air")
+}
+
+test "each river's samples have a win, a loss, and villages that hang out but are safe or at risk" {
+  set_time_limit(120s)
+  river = each(River.all)
+  games = List.filled_by(sample_count, sample => snapshots(river, sample)).flat_map(game => game)
+  expect games.any(game => game.outcome() is some(:reached_lake))
+  expect games.any(game => game.outcome() is some(:lost_village(_)))
+
+  for is_safe in [true, false] {
+    expect games.any(game => game.valley.villages.any(village => {
+      game.overhang_of(village) == river.limit and game.has_passed(village) == is_safe
+    }))
+  }
+}
