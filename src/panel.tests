@@ -1,5 +1,6 @@
 import ./pilots { Pilot }
-import ./valley { River, Valley }
+import ./samples { plain_overhang, sample_count, snapshots, steps_to_rock }
+import ./valley { River, Valley, Village }
 
 fn panel_text(game: Game) -> Text {
   var frame = Frame.new((columns, 20))
@@ -37,4 +38,51 @@ test "a village shows a warning for a second or more before it falls" {
 test "the panel can be drawn once the lake is reached" {
   text = panel_text(Pilot.steady.play(Game.new(Valley.new(:beck, 1))))
   expect text.contains("Lake in 0 blocks") and text.count("safe for good") == 2
+}
+
+test "the panel shows the ledge's true overhang, props and shield, from the side too" {
+  set_time_limit(120s)
+  river = each(River.all)
+  for game in snapshots(river, each(0..sample_count)) {
+    ledge = game.main_ledge()
+    if game.cliff.caps[ledge.block] is not :standing { continue }
+
+    text = panel_text(game)
+    overhang = plain_overhang(game, ledge.block)
+    props = steps_to_rock(game, ledge.block).count(steps => steps <= river.limit)
+    expect text.contains("Overhang {overhang}, limit {river.limit}\n")
+    expect text.contains("Held up by {props} prop")
+
+    is_shielded = game.cliff.caps[ledge.pool] is :boulder(_)
+    expect text.contains("Shielded by rubble") == is_shielded
+    expect text.contains("Cutting") == not is_shielded
+
+    cap_digits = text.lines()[1].char_list().filter_map(mark => mark.to_digit(10))
+    expect cap_digits.map(digit => Int(digit)) == List.filled_by(overhang, at => overhang - at)
+  }
+}
+
+test "the panel tells the truth about each village, and never takes back \"safe for good\"" {
+  set_time_limit(120s)
+  river = each(River.all)
+  var promised = Set<Text>()
+  for game in snapshots(river, each(0..sample_count)) {
+    lines = panel_text(game).lines()
+    for village in game.valley.villages {
+      line = lines.first_where(line => line.starts_with("⌂ {village.name} "))
+        else panic("{village.name} isn't listed")
+      status = line.trim_prefix("⌂ {village.name}").trim()
+      if status == "safe for good" { promised.add(village.name) }
+      expect (status == "safe for good") == promised.has(village.name)
+      expect status == true_status(game, village)
+    }
+  }
+}
+
+fn true_status(game: Game, village: Village) -> Text {
+  if village.homes.any(home => game.cliff.caps[home] is not :standing) { return "fallen" }
+  if game.has_passed(village) { return "safe for good" }
+
+  worst = village.homes.map(home => plain_overhang(game, home)).max() else panic("it has no homes")
+  if worst == 0 { "on solid rock" } else { "overhang {worst} of {game.valley.river.limit}" }
 }

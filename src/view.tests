@@ -114,6 +114,10 @@ test "the menu starts any river from year 0, however long its demo has run" {
   expect player.look().contains("choose a river")
 
   (key, title) = each(("1", "Alder Beck"), ("2", "Heron Water"), ("3", "The Old Thunder"))
+  menu_line = player.look().lines().first_where(line => line.contains(" {key}   {title}"))
+    else panic("the river isn't on the menu")
+  expect menu_line.ends_with("overhang limit {key}")
+
   screen = player.press(key)
   expect screen.contains("{title}, valley 1 ") and screen.contains("year 0")
   expect screen.contains("limit {key}")

@@ -1,0 +1,35 @@
+import ./samples { sample_count, snapshots }
+import ./valley { River }
+
+test "the water on the screen is what's poured, and adds up to the flow of the age that's shown" {
+  set_time_limit(120s)
+  (river, flows) = each(
+    (River.beck, [("mild", 85), ("wet", 110), ("dry", 68)]),
+    (River.water, [("mild", 130), ("wet", 169), ("dry", 104)]),
+    (River.torrent, [("mild", 190), ("wet", 247), ("dry", 152)]),
+  )
+
+  for game in snapshots(river, each(0..sample_count)) {
+    var frame = Frame.new((80, 24))
+    draw(edit frame, game)
+    text = frame.text()
+    lines = text.lines()
+    (_, flow) = flows.first_where(((climate, _)) => lines[0].contains("({climate})"))
+      else panic("no climate is shown")
+
+    units = game.streams().map(stream => stream.units)
+    expect units.sum() == flow and units.all(share => share > 0)
+    expect lines[22]
+      == " Water {units.map(share => "{share}").join("+")} = {flow}, the river's flow"
+
+    // Each ledge has a bar under its column, and the main current's is the tallest.
+    bar_marks = lines[21].pad_end(map.columns).char_list()
+    main_bar = bar_marks[2 * column_of(game.main_ledge().block)]
+    for column in 0..23 {
+      has_ledge = game.ledges.any(ledge => column_of(ledge.block) == column)
+      expect (bar_marks[2 * column] != ' ') == has_ledge
+    }
+
+    expect bar_marks.count(bar => bar >= main_bar) == 2
+  }
+}
