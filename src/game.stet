@@ -207,6 +207,12 @@ pub fn Game.advance(edit self) {
     }
   }
 
+  // The main current is on the ledge that's nearest to the column that it was in.
+  spec main_column = (old self).main_ledge().block % width
+  claim every ledge in @ledges {
+    (@ledges[@main].block % width - main_column).abs() <= (ledge.block % width - main_column).abs()
+  }
+
   if @outcome() is not none { return }
 
   fallen = @cliff.erode(@streams())

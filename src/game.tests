@@ -1,6 +1,8 @@
 import random
+import ./cliff { Cap }
 import ./grid { steps_between }
 import ./pilots { Pilot }
+import ./samples { sample_count, wander }
 import ./valley { River }
 
 fn new_game(river: River, number: u32) -> Game { Game.new(Valley.new(river, number)) }
@@ -55,6 +57,31 @@ test "the lip and the record of falls stay sound, however it's steered" (
 
     expect game.falls.size == game.cliff.caps.count(cap => cap is :boulder(_) | :gravel)
   }
+}
+
+// The lip as NOTES.md describes it, worked out afresh from the caps.
+fn plain_lip(caps: [Cap]) -> List<Ledge> {
+  open = List.filled_by(caps.size, spot => spot).filter(spot => caps[spot] is not :standing)
+  head = open[open.size - 1] / 23
+  wet = open.filter(spot => head - spot / 23 <= 2)
+
+  var plain = List<Ledge>()
+  for column in 0..23 {
+    if wet.last_where(spot => spot % 23 == column) is some(pool) {
+      plain.push(Ledge { block: pool + 23, pool })
+    } else if wet.last_where(spot => (spot % 23 - column).abs() == 1) is some(pool) {
+      plain.push(Ledge { block: pool / 23 * 23 + column, pool })
+    }
+  }
+
+  plain
+}
+
+test "the lip has all of its ledges after every turn of a whole game" {
+  set_time_limit(120s)
+  wander(each(River.all), each(0..sample_count), game => {
+    if game.rows_to_lake() > 0 { expect game.ledges == plain_lip(game.cliff.caps) }
+  })
 }
 
 test "a waterfall that's left alone brings down the first village" {
