@@ -2,6 +2,8 @@
 //
 // The soft rock near a cap block holds it up, and each spot of it that does so is called a prop.
 // Water that pours over a block wears its props away, and it falls when the last of them has gone.
+must only panic explicitly
+
 import ./grid { Spot, distance, steps_between, width }
 
 // How much water a boulder takes to grind down.
@@ -90,6 +92,8 @@ pub fn Cliff.next_prop(self, block: Spot) -> Spot? { first_prop(@rock, block, @l
 
 // Pours the streams for one turn, and returns the blocks that fell.
 pub fn Cliff.erode(edit self, streams: [Stream]) -> List<Spot> {
+  proved require every stream in streams { stream.pool < @caps.size }
+  proved require streams.size <= width
   claim @limit == old @limit and @caps.size == old @caps.size
 
   // A block that has lost its support becomes one whole boulder, and any other stays standing.
@@ -207,6 +211,7 @@ pub spec fn is_worn_first(rock: [Size], prop: Int, block: Int, limit: Int) -> Bo
 
 // Returns whether any prop was worn right through.
 fn wear(edit rock: [Size], streams: [Stream], caps: [Cap], limit: Limit) -> Bool {
+  proved require every stream in streams { stream.pool < caps.size }
   claim result or every spot in 0..rock.size { (rock[spot] > 0) == ((old rock)[spot] > 0) }
   claim rock == worn(old rock, streams, caps, limit)
   claim every spot in 0..rock.size {
@@ -230,6 +235,7 @@ fn wear(edit rock: [Size], streams: [Stream], caps: [Cap], limit: Limit) -> Bool
 }
 
 fn grind(edit caps: [Cap], streams: [Stream]) {
+  proved require streams.size <= width
   claim caps.count(cap => is_rubble(cap)) == (old caps).count(cap => is_rubble(cap))
   claim every spot in 0..caps.size { is_ground_from((old caps)[spot], caps[spot]) }
   claim every spot in 0..caps.size {

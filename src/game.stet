@@ -1,4 +1,6 @@
 // One game: the passing years, the player's main current, and how it ends.
+must only panic explicitly
+
 import ./cliff {
   Cliff, Stream, boulder_mass, has_gorge, is_breached, is_ground_from, is_ground_by, is_held,
   is_prop, is_rubble, unshielded_water, water_near, water_on, worn,
@@ -30,7 +32,7 @@ pub type Game {
   // The index of the ledge that the main current pours over.
   pub readonly main: Size,
 }
-  claim @main < @ledges.size
+  claim @main < @ledges.size <= width
   claim @cliff.caps.size == @valley.channels.size * width
   claim @cliff.limit == @valley.river.limit
   claim has_gorge(@cliff)
@@ -124,11 +126,15 @@ spec fn all_stand(villages: [Village], cliff: Cliff) -> Bool {
 }
 
 fn Game.has_fallen(self, village: Village) -> Bool {
+  proved require @valley.villages.has(village)
+
   village.homes.any(home => @cliff.caps[home] is not :standing)
 }
 
 // How far the worst placed of a village's homes hangs out, or none if it has fallen.
 pub fn Game.overhang_of(self, village: Village) -> Int? {
+  proved require @valley.villages.has(village)
+
   if @has_fallen(village) { return none }
   village.homes.map(home => @cliff.overhang(home)).max()
 }
@@ -217,7 +223,7 @@ pub fn Game.advance(edit self) {
 
   fallen = @cliff.erode(@streams())
   proof safe_blocks_stay_safe(before, @cliff, streams)
-  @year += years_per_turn
+  @year = Size.of(@year + years_per_turn) else panic("no game lasts for 2^56 years")
   record_falls(edit @falls, fallen, @year)
 
   // Once the last row is breached, there's no ledge left behind it.

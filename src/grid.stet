@@ -1,13 +1,17 @@
 // The valley is a grid of blocks, seen from above. Row 0 is at the river's mouth, and the last row
 // holds back the lake.
+must only panic explicitly
 
 pub const width = 23
 
 // A place on the grid, counted along each row in turn.
 pub type Spot = Size
 
+// The last row whose spots all fit in a Size.
+pub const max_row = (1 << 56) / width - 1
+
 pub fn spot_at(column: Int, row: Int) -> Spot {
-  require 0 <= column < width, row >= 0
+  require 0 <= column < width, 0 <= row <= max_row
 
   row * width + column
 }

@@ -1,4 +1,6 @@
 // The lip of the waterfall: which blocks the river pours over, and how it's divided among them.
+must only panic explicitly
+
 import ./cliff { Cliff, Stream, has_gorge, is_breached }
 import ./grid { Spot, distance, row_of, spot_at, width }
 
@@ -12,7 +14,7 @@ pub data Ledge { block: Spot, pool: Spot }
 
 // There's always a ledge, and they're in order from left to right, with at most one in a column.
 pub spec fn is_lip(lip: [Ledge], cliff: Cliff) -> Bool {
-  lip.size > 0
+  0 < lip.size <= width
     and every ledge in lip { is_ledge(ledge, cliff) }
     and every at in 1..lip.size { lip[at - 1].block % width < lip[at].block % width }
 }
@@ -118,6 +120,7 @@ fn pool_in(cliff: Cliff, column: Int, head: Size) -> Spot? {
 // Divides the flow along the lip, with the main current over the ledge at index `main`.
 pub fn divide(flow: Size, lip: [Ledge], main: Size) -> List<Stream> {
   require main < lip.size
+  proved require lip.size <= width, flow * main_weight <= Int.max_value()
   claim result.sum(stream => stream.units) == flow
   claim result.size == lip.size
   claim every at, stream in result {
@@ -147,6 +150,10 @@ table weight_at(offset: Int) -> Size {
 
 // Each share is rounded down.
 fn rounded_shares(flow: Size, weights: [Size]) -> List<Size> {
+  proved require weights.size <= width, flow * main_weight <= Int.max_value()
+  proved require every weight in weights { 0 < weight <= main_weight }
+  claim result.sum() <= flow
+
   total = weights.sum()
   weights.map(weight => flow * weight / total)
 }

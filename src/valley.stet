@@ -1,9 +1,11 @@
 // Makes a valley from its number: the river's course, the rock under it, the villages and the
 // climate. None of this changes during a game.
+must only panic explicitly
+
 import math { pi }
 import random { Rng }
 import ./cliff { Cliff, Limit, has_gorge, is_breached }
-import ./grid { Spot, column_of, row_of, spot_at, width }
+import ./grid { Spot, column_of, max_row, row_of, spot_at, width }
 
 // A larger overhang limit means more rock to clear for each block, and a wider gorge.
 pub table River | title: Str        | limit: Limit | usual_flow: Size | village_count: Size {
@@ -41,6 +43,7 @@ pub type Valley {
 }
   claim @rocks.size == @channels.size * width
   claim @channels.size > mouth_rows
+  claim not @climates.is_empty()
   claim @villages.size == @river.village_count
   // Every village has its six homes on the grid, clear of the mouth.
   claim every village in @villages {
@@ -49,7 +52,7 @@ pub type Valley {
   }
 
 // The river swings out to this column, to pass a village on the inside of the bend.
-data Bend { column: Int, row: Int }
+data Bend { column: Size, row: Size }
 
 const middle = width / 2
 const rows_between_bends = 14
@@ -79,7 +82,11 @@ pub fn Valley.new(river: River, number: u32) -> Valley {
 
 pub fn Valley.rows(self) -> Size { @channels.size }
 
-pub fn Valley.is_riverbed(self, spot: Spot) -> Bool { steps_from_bank(@channels, spot) <= 0.0 }
+pub fn Valley.is_riverbed(self, spot: Spot) -> Bool {
+  require spot < @rocks.size
+
+  steps_from_bank(@channels, spot) <= 0.0
+}
 
 // The first age is age 0, and the climates repeat.
 pub fn Valley.climate_in(self, age: Size) -> Climate { @climates[age % @climates.size] }
@@ -118,6 +125,7 @@ spec fn are_evenly_spaced(bends: [Bend]) -> Bool {
 // The bends go left and right in turn.
 fn choose_bends(edit rng: Rng, count: Size) -> List<Bend> {
   claim result.size == count and are_evenly_spaced(result)
+  claim every bend in result { (bend.column - middle).abs() == 4 }
 
   var bends = List<Bend>(), side = if rng.chance(0.5) { 1 } else { -1 }
   for nth in 1..=count {
@@ -153,6 +161,7 @@ fn channels_through(bends: [Bend]) -> List<Channel> {
 // A village is three blocks by two, and reaches the valley's middle line, so the waterfall has
 // to go around it.
 fn homes_at(bend: Bend) -> List<Spot> {
+  proved require (bend.column - middle).abs() == 4, bend.row < max_row
   claim result.size == 6
   claim every home in result { bend.row * width <= home < (bend.row + 2) * width }
 
@@ -167,6 +176,8 @@ fn homes_at(bend: Bend) -> List<Spot> {
 
 // This is negative in the riverbed.
 fn steps_from_bank(channels: [Channel], spot: Spot) -> F64 {
+  require spot < channels.size * width
+
   channel = channels[row_of(spot)]
   (F64(column_of(spot)) - channel.center).abs() - channel.half_width
 }

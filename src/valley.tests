@@ -1,6 +1,6 @@
 // No real valley is known to win itself, so this makes one, by moving every village to a corner.
 pub fn with_remote_villages(valley: Valley) -> Valley {
-  homes = homes_at(Bend { column: width + 3, row: 0 })
+  homes = List<Spot>.filled_by(6, at => spot_at(at % 3, 2 + at / 3))
   Valley { ..valley, villages: valley.villages.map(village => Village { ..village, homes }) }
 }
 
