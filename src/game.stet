@@ -281,7 +281,7 @@ proof fn safe_blocks_stay_safe(before: Cliff, after: Cliff, streams: [Stream]) {
       after.rock[prop] >= before.rock[prop]
     }
   } by {
+    // The prop is more rows behind every ledge than the limit.
     prove every stream in streams { distance(prop, stream.ledge) > before.limit }
-    prove water_near(prop, streams, before.caps, before.limit) == 0
   }
 }

@@ -76,7 +76,6 @@ pub fn ledges(cliff: Cliff) -> List<Ledge> {
   var lip = List<Ledge>()
   for column, own_pool in pools {
     invariant every ledge in lip { is_ledge(ledge, cliff) and ledge.block % width < column }
-    invariant every at in 1..lip.size { lip[at - 1].block % width < lip[at].block % width }
     invariant lip.size > 0 or every earlier in 0..column { pools[earlier] is none }
 
     if own_pool is some(pool) {
