@@ -49,6 +49,20 @@ test "a loss names the village and marks it, and the gorge stops there" {
   expect carved_columns(text).size < valley_columns / 2
 }
 
+test "a loss names the village that fell, when that isn't the first" {
+  set_time_limit(120s)
+  var game = Game.new(Valley.new(:beck, 1))
+  (first, second) = (copy game.valley.villages[0], copy game.valley.villages[1])
+  while game.outcome() is none and not game.has_passed(first) {
+    if Pilot.steady.choose(game) is some(direction) { game.swing(direction) }
+    game.advance()
+  }
+
+  text = finish_text(Pilot.idle.play(game))
+  expect text.contains("{second.name} fell into the gorge") and not text.contains(first.name)
+  expect not text.contains("Every village stands") and not text.contains("Par is")
+}
+
 test "a win is measured against par and the expert" {
   dealt = Deal.new(:beck, 1)
   expert = dealt.expert_years else panic("the nimble pilot wins this valley")
