@@ -14,6 +14,7 @@
 4. Water that lands on a boulder doesn't wear the cliff, and only water grinds a boulder down.
 5. I win only by reaching the lake with every village standing.
 6. Every valley that I'm dealt can be won, and none wins itself.
+7. A village that's shown as "safe for good" never falls.
 
 ## Other rules
 - The lip has at most one ledge in a column: the head of the gorge, and the side walls next to it. A
@@ -27,6 +28,7 @@
 - The first age is mild. A wet age has 130% of the river's usual flow, and a dry one 80%.
 - A village that falls in the same turn as the lake is reached is still a loss.
 - A village is "safe for good" once each of its homes has a prop that the water can no longer reach.
+- A home that's also a ledge is drawn as a home, without `▼▼` or `▾`. Its bar under the map still shows.
 - If a valley fails the pilots' trial, as about one in a thousand does, the next number is dealt instead,
   even with `--valley`. The number after the largest is 0.
 - Par is the time of a pilot that doesn't dodge rubble. The expert's time is that of one that does, and
