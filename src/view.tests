@@ -123,6 +123,14 @@ test "the menu starts any river from year 0, however long its demo has run" {
   expect screen.contains("limit {key}")
 }
 
+test "a valley that's passed over on one river is still dealt on another" {
+  set_time_limit(120s)
+  var player = Player { app: App.new(190), session: ui.Session.new((80, 24)) }
+  _ = player.look()
+  expect player.press("3").contains("The Old Thunder, valley 191 ")
+  expect player.press(" m1").contains("Alder Beck, valley 190 ")
+}
+
 type Step = key(Key) | wait | resize(u8, u8)
 
 table Key | bytes: Str {
