@@ -29,8 +29,9 @@
 - A village that falls in the same turn as the lake is reached is still a loss.
 - A village is "safe for good" once each of its homes has a prop that the water can no longer reach.
 - A home that's also a ledge is drawn as a home, without `▼▼` or `▾`. Its bar under the map still shows.
-- If a valley fails the pilots' trial, as about one in a thousand does, the next number is dealt instead,
-  even with `--valley`. The number after the largest is 0.
+- If a valley fails the pilots' trial, as about one in 700 does on The Old Thunder, that river deals the
+  next number instead, even with `--valley`. The other rivers still deal the one that was asked for. The
+  number after the largest is 0.
 - Par is the time of a pilot that doesn't dodge rubble. The expert's time is that of one that does, and
   is shown only if that pilot won, and was quicker.
 - Time stands still while the terminal is smaller than 80 by 24.

@@ -8,7 +8,13 @@ import ./valley { River }
 // so that the player can see the last collapse.
 pub type Phase = title | playing | paused | ending(Outcome) | finished(Outcome)
 
-pub type App { pub readonly deal: Deal, pub readonly game: Game, pub readonly phase: Phase }
+pub type App {
+  // The valley that the player asked for. A river that passes it over deals a later one.
+  number: u32,
+  pub readonly deal: Deal,
+  pub readonly game: Game,
+  pub readonly phase: Phase,
+}
   // The valley that's played is the one that passed the pilots' trial.
   claim identical(@game.valley, @deal.valley)
   // The player is told of a win or a loss exactly when the game has one.
@@ -19,17 +25,17 @@ pub type App { pub readonly deal: Deal, pub readonly game: Game, pub readonly ph
 
 pub fn App.new(number: u32) -> App {
   dealt = Deal.new(:beck, number)
-  App { game: Game.new(dealt.valley), deal: dealt, phase: :title }
+  App { number, game: Game.new(dealt.valley), deal: dealt, phase: :title }
 }
 
-pub fn App.start(edit self, river: River) { @start_valley(river, @deal.valley.number) }
+pub fn App.start(edit self, river: River) { @start_valley(river, @number) }
 
 pub fn App.next_valley(edit self) { @start_valley(@deal.valley.river, @deal.valley.number +% 1) }
 
 fn App.start_valley(edit self, river: River, number: u32) {
   // The pilots play whole games. This is only canceled when the program is stopping.
   dealt = cores.compute(() => Deal.new(river, number)) else return
-  self = App { game: Game.new(dealt.valley), deal: dealt, phase: :playing }
+  self = App { number, game: Game.new(dealt.valley), deal: dealt, phase: :playing }
 }
 
 pub fn App.retry(edit self) {
