@@ -1,5 +1,5 @@
 import ./samples { plain_overhang, sample_count, snapshots }
-import ./valley { River }
+import ./valley { River, Valley }
 
 // Reads the map back, as the mark that it shows for each spot that's in view.
 fn marks_on_map(game: Game) -> Map<Spot, Text> {
@@ -55,4 +55,14 @@ test "the map shows each block's true overhang, and each ledge, home and boulder
       }
     }
   }
+}
+
+test "the main current is still marked when it pours over a home" {
+  var game = Game.new(Valley.new(:beck, 1))
+  while not game.valley.villages[0].homes.has(game.main_ledge().block) {
+    expect game.outcome() is none
+    game.advance()
+  }
+
+  expect marks_on_map(game).get(game.main_ledge().block) == "⌂▼"
 }
