@@ -22,12 +22,22 @@ fn expect_true_block(game: Game, spot: Spot, mark: Str) {
   overhang = plain_overhang(game, spot)
   expect overhang <= game.valley.river.limit
 
-  if game.valley.villages.first_where(village => village.homes.has(spot)) is some(village) {
+  // Whatever else a block is, it shows that water pours over it, and that it's a home.
+  is_main = spot == game.main_ledge().block
+  has_spill = not is_main and game.ledges.any(ledge => ledge.block == spot)
+  owner = game.valley.villages.first_where(village => village.homes.has(spot))
+  expect mark.ends_with("▼") == is_main
+  expect mark.ends_with("▾") == has_spill
+  expect mark.starts_with("⌂") == (owner is not none)
+
+  if owner is some(village) {
+    if is_main or has_spill { return }
+
     is_calm = overhang == 0 or game.has_passed(village)
     expect mark == if is_calm { "⌂⌂" } else { "⌂{overhang}" }
-  } else if spot == game.main_ledge().block {
+  } else if is_main {
     expect mark == "▼▼"
-  } else if game.ledges.any(ledge => ledge.block == spot) {
+  } else if has_spill {
     expect mark == "{overhang}▾"
   } else if overhang > 0 and game.ledges.any(ledge => row_of(ledge.block) <= row_of(spot)) {
     expect mark == "{overhang} "
