@@ -28,7 +28,8 @@
 - The first age is mild. A wet age has 130% of the river's usual flow, and a dry one 80%.
 - A village that falls in the same turn as the lake is reached is still a loss.
 - A village is "safe for good" once each of its homes has a prop that the water can no longer reach.
-- A home that's also a ledge is drawn as a home, without `▼▼` or `▾`. Its bar under the map still shows.
+- A home that's also a ledge is drawn as `⌂▼` or `⌂▾`, without its digit. The panel has the village's worst
+  overhang.
 - If a valley fails the pilots' trial, as about one in 700 does on The Old Thunder, that river deals the
   next number instead, even with `--valley`. The other rivers still deal the one that was asked for. The
   number after the largest is 0.

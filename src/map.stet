@@ -58,13 +58,21 @@ fn open_water_tile(game: Game, column: Int, row: Int) -> Tile {
 
 fn cap_tile(game: Game, spot: Spot) -> Tile {
   overhang = game.cliff.overhang(spot)
+  is_main = spot == game.main_ledge().block
+  is_ledge = game.ledges.any(ledge => ledge.block == spot)
   if game.valley.villages.first_where(village => village.homes.has(spot)) is some(village) {
-    return home_tile(game, overhang, is_at_risk: overhang > 0 and not game.has_passed(village))
+    home = home_tile(game, overhang, is_at_risk: overhang > 0 and not game.has_passed(village))
+
+    // The water takes the place of the digit, which the panel gives for the village as a whole.
+    return if is_ledge {
+      Tile { ..home, mark: if is_main { "⌂▼" } else { "⌂▾" } }
+    } else {
+      home
+    }
   }
 
-  if spot == game.main_ledge().block { return main_ledge_tile }
-
-  if game.ledges.any(ledge => ledge.block == spot) {
+  if is_main { return main_ledge_tile }
+  if is_ledge {
     return Tile { mark: "{overhang}▾", style: bold(paint.night, paint.spray) }
   }
 
