@@ -1,3 +1,4 @@
+import ./pilots { Pilot }
 import ./samples { plain_overhang, sample_count, snapshots }
 import ./valley { River, Valley }
 
@@ -75,4 +76,19 @@ test "the main current is still marked when it pours over a home" {
   }
 
   expect marks_on_map(game).get(game.main_ledge().block) == "⌂▼"
+}
+
+test "a wall behind the lip shows its overhang before it falls" {
+  var game = Game.new(Valley.new(:beck, 0))
+  while game.year < 2760 {
+    if Pilot.nimble.choose(game) is some(direction) { game.swing(direction) }
+    game.advance()
+  }
+
+  wall = spot_at(10, 17)
+  mark = marks_on_map(game).get(wall)
+  expect game.ledges.all(ledge => row_of(ledge.block) > row_of(wall))
+  game.advance()
+  expect game.cliff.caps[wall] is :boulder(_)
+  expect mark == "1 "
 }
