@@ -1,5 +1,5 @@
 import ./pilots { Pilot }
-import ./samples { plain_overhang, sample_count, snapshots }
+import ./samples { plain_overhang, sample_count, snapshots, wander }
 import ./valley { River, Valley }
 
 // Reads the map back, as the mark that it shows for each spot that's in view.
@@ -91,4 +91,21 @@ test "a wall behind the lip shows its overhang before it falls" {
   game.advance()
   expect game.cliff.caps[wall] is :boulder(_)
   expect mark == "1 "
+}
+
+test "no block that hangs out falls without its digit, or the water, showing on the map" {
+  set_time_limit(120s)
+  var last_turn: Game? = none
+  wander(each(River.all), each(0..sample_count), game => {
+    if last_turn is some(before) and game.falls.size > before.falls.size {
+      marks = marks_on_map(before)
+      for fall in game.falls[before.falls.size..] {
+        mark = marks.get(fall.block) else panic("it fell out of view")
+        overhang = plain_overhang(before, fall.block)
+        expect overhang == 0 or mark.contains("{overhang}") or mark.contains("▼") or mark == "⌂▾"
+      }
+    }
+
+    last_turn = game
+  })
 }
