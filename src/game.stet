@@ -145,8 +145,17 @@ pub fn Game.has_passed(self, village: Village) -> Bool {
     result == every home in village.homes { is_safe(@cliff, home) }
   }
 
+  village.homes.all(home => @is_held_for_good(home))
+}
+
+// Whether this block has a prop that the water has left behind, so that it can never fall.
+pub fn Game.is_held_for_good(self, block: Spot) -> Bool {
+  claim if block < @cliff.caps.size and @cliff.caps[block] is :standing {
+    result == is_safe(@cliff, block)
+  }
+
   first_row_in_reach = lip.first_wet_row(@cliff) - @cliff.limit
-  village.homes.all(home => @cliff.props(home).any(prop => row_of(prop) < first_row_in_reach))
+  @cliff.props(block).any(prop => row_of(prop) < first_row_in_reach)
 }
 
 // Moves the main current to the next ledge, unless it's at that end of the lip.

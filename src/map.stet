@@ -76,8 +76,8 @@ fn cap_tile(game: Game, spot: Spot) -> Tile {
     return Tile { mark: "{overhang}▾", style: bold(paint.night, paint.spray) }
   }
 
-  // Old walls hang over the gorge all the way down it, but only those near the lip matter.
-  if overhang == 0 or is_left_dry(game, spot) { return surface_tile(game, spot) }
+  // Old walls hang over the gorge all the way down it, but only those that can fall matter.
+  if overhang == 0 or game.is_held_for_good(spot) { return surface_tile(game, spot) }
 
   color = if overhang == game.cliff.limit { paint.amber } else { paint.chalk }
   Tile {

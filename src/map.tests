@@ -40,7 +40,7 @@ fn expect_true_block(game: Game, spot: Spot, mark: Str) {
     expect mark == "▼▼"
   } else if has_spill {
     expect mark == "{overhang}▾"
-  } else if overhang > 0 and game.ledges.any(ledge => row_of(ledge.block) <= row_of(spot)) {
+  } else if overhang > 0 and not game.is_held_for_good(spot) {
     expect mark == "{overhang} "
   } else {
     expect is_scenery(mark)
