@@ -87,3 +87,10 @@ test "the gravel and the boulders are those in the gorge, and add up to the bloc
     " {fallen} blocks fell: {gravel} ground to gravel, and {boulders} still lying in the gorge."
   )
 }
+
+test "the last age's number is under the home that fell in it" {
+  lines = finish_text(Pilot.idle.play(Game.new(Valley.new(:beck, 191)))).lines()
+  picture_line = lines.first_where(line => line.contains("X")) else panic("no home is marked")
+  ages_line = lines.first_where(line => line.starts_with(" age ")) else panic("no ages are shown")
+  expect ages_line.char_list().find('3') == picture_line.char_list().find('X')
+}
