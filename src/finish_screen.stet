@@ -88,6 +88,14 @@ fn age_color(age: Size) -> Rgb { age_colors[age % age_colors.size] }
 
 fn row_under(game: Game, x: Size) -> Size { x * game.valley.rows() / valley_columns }
 
+// The first column of the picture that shows this row. Every row has one.
+fn column_over(game: Game, row: Size) -> Size {
+  require row < game.valley.rows()
+  claim result < valley_columns and row_under(game, result) == row
+
+  row * valley_columns / game.valley.rows()
+}
+
 fn draw_picture(edit frame: Frame, game: Game) {
   carved = Map.of(game.falls, fall => (fall.block, age_color(fall.year / years_per_age)))
   for y in 0..picture_rows {
@@ -144,7 +152,7 @@ fn draw_ages(edit frame: Frame, game: Game, y: Int) {
     rows =
       game.falls.filter(fall => fall.year / years_per_age == age).map(fall => row_of(fall.block))
     row = rows.max() else continue
-    x = 1 + row * valley_columns / game.valley.rows()
+    x = 1 + column_over(game, row)
     if x < free_from { continue }
 
     label = "{age + 1}"

@@ -42,7 +42,7 @@ pub type Valley {
   climates: List<Climate>,
 }
   claim @rocks.size == @channels.size * width
-  claim @channels.size > mouth_rows
+  claim @channels.size == @river.village_count * rows_between_bends + rows_after_bends
   claim not @climates.is_empty()
   claim @villages.size == @river.village_count
   // Every village has its six homes on the grid, clear of the mouth.
