@@ -93,7 +93,7 @@ fn column_over(game: Game, row: Size) -> Size {
   require row < game.valley.rows()
   claim result < valley_columns and row_under(game, result) == row
 
-  row * valley_columns / game.valley.rows()
+  (row * valley_columns).ceil_div(game.valley.rows())
 }
 
 fn draw_picture(edit frame: Frame, game: Game) {
