@@ -91,7 +91,13 @@ pub fn Game.streams(self) -> List<Stream> {
 
 pub fn Game.main_ledge(self) -> Ledge { @ledges[@main] }
 
-pub fn Game.rows_to_lake(self) -> Int { lip.rows_to_lake(@cliff) }
+pub fn Game.rows_to_lake(self) -> Int {
+  // Just this many rows at the top of the valley are untouched.
+  spec head = @valley.rows() - 1 - result
+  claim is_uncut_beyond(@cliff, head) and not is_uncut_beyond(@cliff, head - 1)
+
+  lip.rows_to_lake(@cliff)
+}
 
 pub fn Game.tally(self) -> Tally {
   claim result.gravel + result.boulders == result.fallen
@@ -189,6 +195,12 @@ pub fn Game.advance(edit self) {
     }
   }
 
+  // A fall is recorded with the year in which it happened, and the record is never changed.
+  claim @falls.size >= old @falls.size
+  claim every at, fall in @falls {
+    if at < old @falls.size { fall == (old @falls)[at] } else { fall.year == @year }
+  }
+
   // The water that `streams` gives, as the screen shows it, is just what wears and grinds.
   spec before = old @cliff
   spec streams = (old self).streams()
@@ -246,6 +258,10 @@ pub fn Game.advance(edit self) {
 
 fn record_falls(edit falls: List<Fall>, blocks: [Spot], year: Size) {
   claim falls.size == old falls.size + blocks.size
+  claim every at, fall in falls {
+    if at < old falls.size { fall == (old falls)[at] } else { fall.year == year }
+  }
+
   claim every spot: Int {
     falls.count(fall => fall.block == spot)
       == (old falls).count(fall => fall.block == spot) + blocks.count(block => block == spot)
