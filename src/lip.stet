@@ -13,10 +13,28 @@ const main_weight = 34
 pub data Ledge { block: Spot, pool: Spot }
 
 // There's always a ledge, and they're in order from left to right, with at most one in a column.
+// None is missing.
 pub spec fn is_lip(lip: [Ledge], cliff: Cliff) -> Bool {
   0 < lip.size <= width
     and every ledge in lip { is_ledge(ledge, cliff) }
     and every at in 1..lip.size { lip[at - 1].block % width < lip[at].block % width }
+    and every column in 0..width { is_served(lip, cliff, column) }
+}
+
+// If an open spot near the head of the gorge is in this column or the next, the column has a ledge.
+pub spec fn is_served(lip: [Ledge], cliff: Cliff, column: Int) -> Bool {
+  every spot in 0..cliff.caps.size {
+    if is_wet(cliff, spot) and (spot % width - column).abs() <= 1 {
+      any ledge in lip { ledge.block % width == column }
+    }
+  }
+}
+
+// An open spot that no part of the gorge is more than two rows ahead of.
+pub spec fn is_wet(cliff: Cliff, spot: Int) -> Bool {
+  0 <= spot < cliff.caps.size
+    and cliff.caps[spot] is not :standing
+    and is_uncut_beyond(cliff, spot / width + 2)
 }
 
 // A standing block beside an open pool. The water never runs upstream, and no part of the gorge is
@@ -76,6 +94,7 @@ pub fn ledges(cliff: Cliff) -> List<Ledge> {
   var lip = List<Ledge>()
   for column, own_pool in pools {
     invariant every ledge in lip { is_ledge(ledge, cliff) and ledge.block % width < column }
+    invariant every earlier in 0..column { is_served(lip, cliff, earlier) }
     invariant lip.size > 0 or every earlier in 0..column { pools[earlier] is none }
 
     if own_pool is some(pool) {
