@@ -1,4 +1,6 @@
 // The state of the interface, and what the player can do to it.
+must only panic explicitly
+
 import cores
 import ./deal { Deal }
 import ./game { Direction, Game, Outcome }

@@ -1,4 +1,6 @@
 // Chooses a valley that's fair to play, and the times to beat in it.
+must only panic explicitly
+
 import ./game { Game }
 import ./pilots { Pilot }
 import ./valley { River, Valley }

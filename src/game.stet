@@ -38,6 +38,9 @@ pub type Game {
   claim has_gorge(@cliff)
   // The last collapse of a won game leaves the ledges as they were.
   claim is_breached(@cliff) or is_lip(@ledges, @cliff)
+  claim every ledge in @ledges {
+    ledge.block < @cliff.caps.size and ledge.pool < @cliff.caps.size
+  }
 
   // Each block that has fallen is one boulder or its gravel, and there are no others.
   claim @falls.size == @cliff.caps.count(cap => is_rubble(cap))

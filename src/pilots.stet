@@ -1,5 +1,7 @@
 // Automatic players, which try a valley out before it's dealt. Like a person, they only see the
 // game, and press a key every few turns.
+must only panic explicitly
+
 import ./game { Direction, Game }
 import ./grid { column_of, row_of }
 import ./lip { Ledge }
@@ -11,13 +13,15 @@ const turns_between_keys = 3
 const rows_of_foresight = 3
 
 pub fn Pilot.choose(self, game: Game) -> Direction? {
+  claim never panics
   claim if self is :idle { result is none }
 
   if self is :idle { return none }
 
   ahead = min(lip.head_row(game.cliff) + rows_of_foresight, game.valley.rows() - 1)
   goal = game.valley.channels[ahead].center
-  best = try game.ledges.find_min_by(ledge => @cost_of(ledge, game, goal))
+  best = game.ledges.find_min_by(ledge => @cost_of(ledge, game, goal))
+    else panic("a game always has a ledge")
   if best < game.main { :left } else if best > game.main { :right } else { none }
 }
 
