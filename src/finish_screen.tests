@@ -1,7 +1,8 @@
 import ./pilots { Pilot }
+import ./samples { cells_of, sample_count, snapshots }
 import ./valley { River, Valley }
 
-fn finish_text(game: Game) -> Text {
+fn finish_frame(game: Game) -> Frame {
   var frame = Frame.new((80, 24))
   draw(
     edit frame,
@@ -9,8 +10,10 @@ fn finish_text(game: Game) -> Text {
     game.outcome() else panic("the game isn't over"),
     Deal.new(game.valley.river, game.valley.number),
   )
-  frame.text()
+  frame
 }
+
+fn finish_text(game: Game) -> Text { finish_frame(game).text() }
 
 // The columns of the picture that show some of the gorge.
 fn carved_columns(text: Str) -> Set<Int> {
@@ -93,4 +96,67 @@ test "the last age's number is under the home that fell in it" {
   picture_line = lines.first_where(line => line.contains("X")) else panic("no home is marked")
   ages_line = lines.first_where(line => line.starts_with(" age ")) else panic("no ages are shown")
   expect ages_line.char_list().find('3') == picture_line.char_list().find('X')
+}
+
+fn finished_sample(river: River, sample: Size) -> Game {
+  snapshots(river, sample).last() else panic("a game has a last turn")
+}
+
+// The color of the age in which this spot was opened, or none if it's standing.
+fn plain_color(game: Game, spot: Spot) -> Rgb? {
+  if game.cliff.caps[spot] is :standing { return none }
+
+  year = game.falls.first_where(fall => fall.block == spot)?.year else 0
+  age_colors[year / 1000 % 6]
+}
+
+test "the picture is the gorge that was carved, in the colors of its ages" {
+  set_time_limit(120s)
+  game = finished_sample(each(River.all), each(0..sample_count))
+  cells = cells_of(finish_frame(game))
+  homes = game.valley.villages.flat_map(village => village.homes)
+
+  for y in 0..12 {
+    for x in 0..72 {
+      first = x * game.valley.rows() / 72 * 23
+      spots = [first + 2 * y, first + min(2 * y + 1, 22)]
+      (mark, style) = cells[4 + y][1 + x]
+      if spots.any(spot => homes.has(spot) and game.cliff.caps[spot] is not :standing) {
+        expect mark == 'X'
+        continue
+      }
+
+      match (plain_color(game, spots[0]), plain_color(game, spots[1])) {
+        (some(upper), some(lower)) => {
+          expect mark == '█' and style.color == ink(upper.toward(lower, 50)).color
+        }
+        (some(upper), none) => expect mark == '▀' and style.color == ink(upper).color
+        (none, some(lower)) => expect mark == '▄' and style.color == ink(lower).color
+        (none, none) => expect mark == if spots.any(spot => homes.has(spot)) { '⌂' } else { ' ' }
+      }
+    }
+  }
+}
+
+test "each age's number has its color, and is under the furthest row that fell in it" {
+  set_time_limit(120s)
+  game = finished_sample(each(River.all), each(0..sample_count))
+  frame = finish_frame(game)
+  line = frame.text().lines()[16]
+  labels = line.trim_prefix(" age").words().list()
+  expect labels.size * 2 > game.age()
+
+  for label in labels {
+    age = (label.to_int() else panic("it isn't a number")) - 1
+    x = ("{line} ".find_bytes(" {label} ") else panic("it's in the line")) + 1
+    rows = game.falls.filter(fall => fall.year / 1000 == age).map(fall => fall.block / 23)
+    expect rows.max() == (x - 1) * game.valley.rows() / 72
+    expect cells_of(frame)[16][x].1 == bold(age_colors[age % 6])
+  }
+}
+
+test "a loss says how far away the lake was" {
+  game = Pilot.idle.play(Game.new(Valley.new(:beck, 191)))
+  expect game.valley.rows() == 39 and game.falls.map(fall => row_of(fall.block)).max() == 15
+  expect finish_text(game).contains("The lake was 23 blocks away.")
 }

@@ -1,6 +1,7 @@
 // Games for the tests of several modules to look at, and plain ways to measure them. These don't
 // call the code that they're compared with.
 import random
+import extra/tui { Frame, Style }
 import ./game { Direction, Game }
 import ./pilots { Pilot }
 import ./valley { River, Valley }
@@ -52,6 +53,12 @@ pub fn steps_to_rock(game: Game, block: Size) -> List<Int> {
 
 pub fn plain_overhang(game: Game, block: Size) -> Int {
   steps_to_rock(game, block).min() else panic("the block hangs in the air")
+}
+
+// The character and the style in each cell, by row. A row may stop at its last mark.
+pub fn cells_of(frame: Frame) -> List<List<(Char, Style)>> {
+  frame.runs()
+    .map(runs => runs.flat_map(run => run.text.char_list().map(mark => (mark, run.style))))
 }
 
 test "each river's samples have a win, a loss, and villages that hang out but are safe or at risk" {
