@@ -109,3 +109,19 @@ test "no block that hangs out falls without its digit, or the water, showing on 
     last_turn = game
   })
 }
+
+test "a home flashes red only while it hangs at the limit" {
+  var game = Game.new(Valley.new(each(River.all), 1)), red_turns = 0
+  while game.outcome() is none {
+    for home in game.valley.villages[0].homes {
+      if cap_tile(game, home).style == bold(paint.night, paint.alarm) {
+        expect plain_overhang(game, home) == game.valley.river.limit
+        red_turns += 1
+      }
+    }
+
+    game.advance()
+  }
+
+  expect red_turns >= 5
+}

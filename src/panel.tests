@@ -1,3 +1,4 @@
+import ./grid { steps_between }
 import ./pilots { Pilot }
 import ./samples { plain_overhang, sample_count, snapshots, steps_to_rock }
 import ./valley { River, Valley, Village }
@@ -85,4 +86,36 @@ fn true_status(game: Game, village: Village) -> Text {
 
   worst = village.homes.map(home => plain_overhang(game, home)).max() else panic("it has no homes")
   if worst == 0 { "on solid rock" } else { "overhang {worst} of {game.valley.river.limit}" }
+}
+
+// A gauge has ten marks, and is only empty when nothing is left.
+fn expect_gauge(text: Str, label: Str, part: Int, whole: Int) {
+  line = text.lines().first_where(line => line.starts_with(label)) else panic("there's no {label}")
+  filled = line.count("━")
+  expect filled + line.count("╌") == 10
+  expect (filled - 1) * whole < 10 * part <= filled * whole
+}
+
+test "the gauges show the way to the lake, and what's left of the boulder or the next prop" {
+  set_time_limit(120s)
+  for game in snapshots(each(River.all), each(0..sample_count)) {
+    (text, ledge, rows) = (panel_text(game), game.main_ledge(), game.valley.rows())
+    head = game.cliff.caps.find_last_where(cap => cap is not :standing) else panic("it has a mouth")
+    rows_cut = head / 23 + 1
+    expect_gauge(text, "Lake in {rows - rows_cut} block", rows_cut, rows)
+    if game.cliff.caps[ledge.block] is not :standing { continue }
+
+    if game.cliff.caps[ledge.pool] is :boulder(mass) {
+      expect_gauge(text, "Shielded by rubble", mass, 60)
+      continue
+    }
+
+    prop = List
+        .filled_by(game.cliff.rock.size, spot => spot)
+        .filter(spot => game.cliff.rock[spot] > 0)
+        .min_by(spot => (steps_between(spot, ledge.block), game.cliff.rock[spot]))
+      else panic("the ledge has a prop")
+    rock = game.valley.rocks[prop]
+    expect_gauge(text, "Cutting {rock.name} ", game.cliff.rock[prop], rock.strength)
+  }
 }

@@ -33,3 +33,14 @@ test "the water on the screen is what's poured, and adds up to the flow of the a
     expect bar_marks.count(bar => bar >= main_bar) == 2
   }
 }
+
+test "the heading gives the age and the year" {
+  set_time_limit(120s)
+  for game in snapshots(each(River.all), 0) {
+    var frame = Frame.new((80, 24))
+    draw_heading(edit frame, game)
+    heading = frame.text().trim()
+    expect heading.contains(" Age {game.year / 1000 + 1} (")
+    expect heading.ends_with(" year {game.year.with_commas()}")
+  }
+}
