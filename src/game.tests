@@ -84,6 +84,32 @@ test "the lip has all of its ledges after every turn of a whole game" {
   })
 }
 
+// The open spots that can be reached from the mouth, without crossing a standing block.
+fn joined_to_mouth(caps: [Cap]) -> Set<Int> {
+  var joined = Set<Int>(), frontier: List<Int> = [11]
+  while frontier.pop() is some(spot) {
+    if joined.has(spot) or caps[spot] is :standing { continue }
+
+    joined.add(spot)
+    frontier.append([spot - 23, spot - 1, spot + 1, spot + 23].filter(next => {
+      0 <= next < caps.size and steps_between(next, spot) == 1
+    }))
+  }
+
+  joined
+}
+
+test "a game is won exactly when an unbroken gorge runs from the mouth to the lake" {
+  set_time_limit(120s)
+  wander(each(River.all), each(0..sample_count), game => {
+    if game.falls.last()?.year == game.year and game.outcome() is not some(:lost_village(_)) {
+      caps = game.cliff.caps
+      is_through = joined_to_mouth(caps).any(spot => spot >= caps.size - 23)
+      expect is_through == (game.outcome() is some(:reached_lake))
+    }
+  })
+}
+
 test "a waterfall that's left alone brings down the first village" {
   game = Pilot.idle.play(new_game(each(River.all), u32(each(1..4))))
   expect game.outcome() == :lost_village(0)
