@@ -5,6 +5,13 @@
   the number of steps, along and across the valley, to the nearest soft rock that's left.
 - It doesn't say what follows if a village falls. Here the game is lost at once.
 - It doesn't say how long an age is. Here it's 1,000 years, which take 20 seconds.
+- Should `q` ask first during a game? It quits at once, and it's next to `a`, which steers. It could
+  work only from a pause, as `r`, `n` and `m` do.
+- Should par be given in years? It's in ages, rounded down to a tenth, but the praise goes by years. So
+  the finish can show 7.4 ages against a par of 7.4, and still call the river "patient".
+- May a block fall where it doesn't touch the gorge? Here any block that has lost its support does, and a
+  hole in the last row would win. That hasn't been seen in a real valley, and a hole of any kind appeared in
+  only one of 6,000 made-up ones. The alternative is to count only what's joined to the mouth.
 
 ## Rules that must always hold
 1. A cap block falls only when it hangs out further than the overhang limit on the screen, and then
@@ -19,7 +26,7 @@
 ## Other rules
 - The lip has at most one ledge in a column: the head of the gorge, and the side walls next to it. A
   ledge dries up once its pool is more than two rows behind the head, and if the main current was on it,
-  that slides to the nearest ledge.
+  that slides to the nearest ledge, or to the left one in a tie.
 - The water is divided 34 to 2 to 1 among the main current, each of its neighbors and each other ledge.
   The main current takes what rounding leaves over.
 - Water wears one prop at a time: the nearest, and of those the weakest. A tie goes to the one furthest

@@ -51,7 +51,7 @@ fn handle_events(edit app: App) {
     :playing => if ui.every("turn", turn_time) { app.advance() }
     :ending(_) => if ui.after("ending", ending_time) { app.show_finish() }
 
-    // A slip of the finger can't throw away a game that's running.
+    // A slip of the finger can't restart or replace a game that's running.
     :paused | :finished(_) => {
       if is_typed("rR") { app.retry() }
       if is_typed("nN") { app.next_valley() }
