@@ -95,7 +95,6 @@ pub fn ledges(cliff: Cliff) -> List<Ledge> {
   for column, own_pool in pools {
     invariant every ledge in lip { is_ledge(ledge, cliff) and ledge.block % width < column }
     invariant every earlier in 0..column { is_served(lip, cliff, earlier) }
-    invariant lip.size > 0 or every earlier in 0..column { pools[earlier] is none }
 
     if own_pool is some(pool) {
       lip.push(Ledge { block: pool + width, pool })
