@@ -1,18 +1,5 @@
 # Notes
 
-## Open questions
-- SPEC.md doesn't say whether rock to the side holds a ledge up. Here it does: a block's overhang is
-  the number of steps, along and across the valley, to the nearest soft rock that's left.
-- It doesn't say what follows if a village falls. Here the game is lost at once.
-- It doesn't say how long an age is. Here it's 1,000 years, which take 20 seconds.
-- Should `q` ask first during a game? It quits at once, and it's next to `a`, which steers. It could
-  work only from a pause, as `r`, `n` and `m` do.
-- Should par be given in years? It's in ages, rounded down to a tenth, but the praise goes by years. So
-  the finish can show 7.4 ages against a par of 7.4, and still call the river "patient".
-- May a block fall where it doesn't touch the gorge? Here any block that has lost its support does, and a
-  hole in the last row would win. That hasn't been seen in a real valley, and a hole of any kind appeared in
-  only one of 6,000 made-up ones. The alternative is to count only what's joined to the mouth.
-
 ## Rules that must always hold
 1. A cap block falls only when it hangs out further than the overhang limit on the screen, and then
    it always does.
@@ -22,8 +9,20 @@
 5. I win only by reaching the lake with every village standing.
 6. Every valley that I'm dealt can be won, and none wins itself.
 7. A village that's shown as "safe for good" never falls.
+8. Apart from Ctrl-C, no single key quits or replaces a game that's running, however often I press it.
+9. The praise on the finish always agrees with the years that are shown there.
 
 ## Other rules
+- Rock to the side holds a ledge up. A block's overhang is the number of steps, along and across the
+  valley, to the nearest soft rock that's left.
+- A block that has lost its support falls even where it doesn't touch the gorge, and any fall in the last
+  row reaches the lake.
+- One fallen village loses the game at once.
+- An age is 1,000 years, which take 20 seconds.
+- `q` and `Q` do nothing while a game is running, or in the two seconds that show its last collapse. They
+  quit at once from the menu, a pause, the finish, and the message that the terminal is too small. Ctrl-C
+  quits from anywhere. While a game runs, the bottom line offers `space pause or quit`.
+- Keys that arrive together count in the order typed.
 - The lip has at most one ledge in a column: the head of the gorge, and the side walls next to it. A
   ledge dries up once its pool is more than two rows behind the head, and if the main current was on it,
   that slides to the nearest ledge, or to the left one in a tie.
@@ -35,11 +34,18 @@
 - The first age is mild. A wet age has 130% of the river's usual flow, and a dry one 80%.
 - A village that falls in the same turn as the lake is reached is still a loss.
 - A village is "safe for good" once each of its homes has a prop that the water can no longer reach.
+- Where the map draws a rock's mark on a standing block, it's the mark of the rock at that spot. The key
+  gives each rock its own mark.
+- A hanging block's digit is amber exactly when it's at the limit. Ledges and homes keep their own colors.
+- The side view shows a boulder exactly when the main current lands on one.
 - A home that's also a ledge is drawn as `⌂▼` or `⌂▾`, without its digit. The panel has the village's worst
   overhang.
 - If a valley fails the pilots' trial, as about one in 700 does on The Old Thunder, that river deals the
   next number instead, even with `--valley`. The other rivers still deal the one that was asked for. The
   number after the largest is 0.
 - Par is the time of a pilot that doesn't dodge rubble. The expert's time is that of one that does, and
-  is shown only if that pilot won, and was quicker.
+  is shown only if that pilot won, and was quicker. The finish gives both in exact years, with commas, and
+  the player's own time in both ages and years.
+- A win is "a river of legend" if it's no slower than the expert's time, or else "swift" if it's no slower
+  than par, or else "patient".
 - Time stands still while the terminal is smaller than 80 by 24.
