@@ -10,11 +10,11 @@ with Env = FakeEnv.new(),
   Stdout, Console = FakeStdout.new(),
   Terminal = FakeTerminal.new()
 
-test "q quits, and the terminal is put back" {
+test "space and q quit a game, and the terminal is put back" {
   // If the q were lost, the program would rightly keep running.
   run_as_written()
   Stdin.after(1s, "1")
-  Stdin.after(2s, "q")
+  Stdin.after(2s, " q")
   expect main() == 0 and Terminal.mode is :normal
   expect Stdout.out.contains("the river's flow")
 }
@@ -23,6 +23,15 @@ test "Ctrl-C isn't a success" {
   run_as_written()
   Stdin.after(1s, "\x03")
   expect main() == 130
+}
+
+test "Ctrl-C quits a game that q doesn't"
+    with Env = FakeEnv { vars: Map(), arguments: ["--valley", "1"] } {
+  set_time_limit(120s)
+  run_as_written()
+  Stdin.after(1s, each("1", "1q", "1qqQ", "1q "))
+  Stdin.after(2s, "\x03")
+  expect main() == 130 and Terminal.mode is :normal
 }
 
 test "the terminal is put back after SIGTERM" {
@@ -41,7 +50,7 @@ test "--valley chooses the valley"
     with Env = FakeEnv { vars: Map(), arguments: ["--valley", "42"] } {
   run_as_written()
   Stdin.after(1s, "2")
-  Stdin.after(2s, "q")
+  Stdin.after(2s, " q")
   expect main() == 0 and Stdout.out.contains("valley 42")
 }
 

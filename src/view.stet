@@ -22,14 +22,13 @@ pub fn show(edit app: App) {
       ui.text(
         "The game waits until the terminal is at least {page_columns} by {min_rows}. Press q to quit."
       )
+      if is_typed("qQ") { ui.quit() }
       return
     }
 
     handle_events(edit app)
     ui.canvas((edit frame) => draw(edit frame, app))
   })
-
-  if is_typed("qQ") { ui.quit() }
 }
 
 fn is_typed(letters: Str) -> Bool {
@@ -37,6 +36,10 @@ fn is_typed(letters: Str) -> Bool {
 }
 
 fn handle_events(edit app: App) {
+  // q is next to a, which steers, and a slip mustn't throw away a game or its finish.
+  claim if (old app).phase is :playing | :ending(_) { ui.quit never called }
+
+  if app.phase is :title | :paused | :finished(_) and is_typed("qQ") { ui.quit() }
   if ui.is_pressed(:left) or is_typed("aAhH") { app.swing(:left) }
   if ui.is_pressed(:right) or is_typed("dDlL") { app.swing(:right) }
   if is_typed(" pP") { app.toggle_pause() }
@@ -77,7 +80,7 @@ fn draw(edit frame: Frame, app: App) {
 fn keys_in(phase: Phase) -> List<(Str, Str)> {
   match phase {
     :title => [("1 2 3", "choose a river"), ("← →", "will swing the current"), ("q", "quit")]
-    :playing => [("← →", "swing the current"), ("space", "pause"), ("q", "quit")]
+    :playing => [("← →", "swing the current"), ("space", "pause or quit")]
     :paused => [
       ("Paused.  space", "go on"),
       ("r", "restart"),

@@ -65,9 +65,87 @@ test "the game waits while the terminal is too small, and can still be quit" {
   player.wait(1)
   expect player.app.game.year == 5
 
-  player.session.resize((20, 10))
-  _ = player.press("q")
+  player.session.resize(each((20, 10), (79, 24), (80, 23), (1, 1), (0, 0)))
+  _ = player.press(each("q", "Q"))
   expect player.session.has_quit()
+}
+
+test "q stops quitting as soon as the terminal is large enough for the game to go on" {
+  var player = Player.new((79, 24))
+  player.session.resize((80, 24))
+  _ = player.press("q")
+  expect not player.session.has_quit()
+}
+
+test "q does nothing in a running game, and the bottom line says to pause first" {
+  var player = Player.new()
+  before = player.look()
+  expect player.press("qqQ") == before and not player.session.has_quit()
+  expect before.lines()[23] == " ← → swing the current   space pause or quit"
+
+  player.wait(1)
+  expect player.app.game.year == 5
+}
+
+test "q quits at once from a pause or the menu, and keys that arrive together count in order" {
+  (keys, phase, quits) = each(
+    (" q", Phase.paused, true),
+    (" Q", Phase.paused, true),
+    ("q ", Phase.paused, false),
+    ("  q", Phase.playing, false),
+    (" rq", Phase.playing, false),
+    (" nq", Phase.playing, false),
+    (" mq", Phase.title, true),
+    (" mQ", Phase.title, true),
+    (" m1q", Phase.playing, false),
+  )
+
+  var player = Player.new()
+  _ = player.press(keys)
+  expect player.app.phase == phase and player.session.has_quit() == quits
+}
+
+test "q neither quits nor changes the two seconds of the last collapse, and then quits the finish" {
+  set_time_limit(120s)
+  (pilot, banner, verdict) = each(
+    (
+      Pilot.idle,
+      "A village has fallen!",
+      "Gorsey fell into the gorge after 2.2 ages (2,225 years).",
+    ),
+    (Pilot.steady, "The lake breaks through!", "reached the lake in 7.4 ages (7,400 years)."),
+  )
+
+  var player = Player.new()
+  while player.app.phase is :playing {
+    if pilot.choose(player.app.game) is some(direction) { player.app.swing(direction) }
+    for _ in 0..3 { player.app.advance() }
+  }
+
+  for _ in 0..20 {
+    expect player.press("qQ").contains(banner) and not player.session.has_quit()
+    player.wait(1)
+  }
+
+  expect player.look().contains(verdict)
+  _ = player.press(each("q", "Q"))
+  expect player.session.has_quit()
+}
+
+test "no single key but Ctrl-C quits or replaces a running game, however often it's pressed" {
+  set_time_limit(120s)
+  var running = Player.new()
+  running.wait(3)
+
+  ascii = List.filled_by(128, byte => "{Char(u8(byte))}").filter(key => key != "\x03")
+  for key in ascii + [left, right] {
+    var player = Player { app: running.app, session: ui.Session.new((80, 24)) }
+    for keys in [key, key, key.repeat(4)] {
+      _ = player.press(keys)
+      expect player.app.phase is :playing | :paused and not player.session.has_quit()
+      expect player.app.game.valley.number == 1 and player.app.game.year == 15
+    }
+  }
 }
 
 test "the last collapse is shown for two seconds, and then the gorge" {

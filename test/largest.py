@@ -33,11 +33,11 @@ def press(keys, expected):
 try:
     wait_for(b"choose a river")
     press(b"3", b"valley 4294967295")
-    press(b"ad" * 100, b"limit 3")
+    press(b"aqd" * 100, b"limit 3")
     wait_for(b"Shielded by rubble")
     press(b" n", b"valley 0")
 
-    os.write(keyboard, b"q")
+    os.write(keyboard, b" q")
     try:
         while os.read(keyboard, 1 << 16):
             pass

@@ -29,9 +29,9 @@ fn main() {
   wait_for(terminal, edit screen, "choose a river")
   terminal.add("1".bytes)
   wait_for(terminal, edit screen, "2+4+73+4+2 = 85")
-  terminal.add("a".bytes)
+  terminal.add("qqQa".bytes)
   wait_for(terminal, edit screen, "4+73+4+2+2 = 85")
-  terminal.add("q".bytes)
+  terminal.add(" q".bytes)
 
   // Read to the end, since it can't end while the terminal's buffer is full.
   while tasks.limit_waits(10s, () => terminal.next()) is not none {}
