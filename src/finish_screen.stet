@@ -41,18 +41,23 @@ pub fn draw(edit frame: Frame, game: Game, outcome: Outcome, dealt: Deal) {
 
 fn draw_standing(edit frame: Frame, years: Size, dealt: Deal, y: Int) {
   frame.put(1, y, praise(years, dealt), bold(paint.amber))
-  frame.append(" Par is {ages_text(dealt.par_years)}", ink(paint.chalk))
+  frame.append(" Par is {years_text(dealt.par_years)}", ink(paint.chalk))
   if dealt.expert_years is some(expert) {
-    frame.append(", and an expert takes {ages_text(expert)}", ink(paint.chalk))
+    frame.append(", and an expert takes {years_text(expert)}", ink(paint.chalk))
   }
 
   frame.append(".", ink(paint.chalk))
 }
 
 fn praise(years: Size, dealt: Deal) -> Str {
+  // Nobody who made par is called patient, and nobody who missed it is called anything better.
+  claim (result == "A patient river.") == (years > dealt.par_years)
+
   if dealt.expert_years is some(expert) and years <= expert { return "A river of legend!" }
   if years <= dealt.par_years { "A swift river!" } else { "A patient river." }
 }
+
+fn years_text(years: Size) -> Text { "{years.with_commas()} years" }
 
 // Rounds down to a tenth of an age.
 pub fn ages_text(years: Size) -> Text {
@@ -60,7 +65,7 @@ pub fn ages_text(years: Size) -> Text {
 }
 
 fn draw_verdict(edit frame: Frame, game: Game, outcome: Outcome) {
-  time = "{ages_text(game.year)} ({game.year.with_commas()} years)"
+  time = "{ages_text(game.year)} ({years_text(game.year)})"
   match outcome {
     :reached_lake => {
       frame.put(1, 1, "The waterfall reached the lake in {time}.", bold(paint.spray))

@@ -74,7 +74,63 @@ test "a win is measured against par and the expert" {
   expect praise(dealt.par_years + 5, dealt) == "A patient river."
 
   text = finish_text(Pilot.steady.play(Game.new(dealt.valley)))
-  expect text.contains("A swift river! Par is 7.4 ages, and an expert takes 6.7 ages.")
+  expect text.contains("A swift river! Par is 7,400 years, and an expert takes 6,755 years.")
+}
+
+fn standing_text(years: Size, dealt: Deal) -> Text {
+  var frame = Frame.new((80, 1))
+  draw_standing(edit frame, years, dealt, 0)
+  frame.text().trim()
+}
+
+test "par and the expert's time are in years, so that a near miss shows" {
+  (years, words) =
+    each((6755, "A river of legend!"), (7400, "A swift river!"), (7405, "A patient river."))
+
+  expect standing_text(years, Deal.new(:beck, 1))
+    == "{words} Par is 7,400 years, and an expert takes 6,755 years."
+}
+
+test "par is given alone where there's no expert's time" {
+  set_time_limit(120s)
+  lines = finish_text(Pilot.steady.play(Game.new(Valley.new(:torrent, 9)))).lines()
+  expect lines[1] == " The waterfall reached the lake in 13.5 ages (13,570 years)."
+  expect lines[20] == " A swift river! Par is 13,570 years."
+}
+
+// Reads the number of years that follows these words, if they're on the screen.
+fn years_after(text: Str, words: Str) -> Int? {
+  rest = try text.cut_text(words).1
+  rest.cut_text(" years").0.replace(",", "").to_int() else panic("no years follow {words}")
+}
+
+// Goes only by what the player can read.
+fn expect_fair_praise(text: Str, years: Int) {
+  par = years_after(text, "Par is ") else panic("par isn't shown")
+  is_expert = years_after(text, "an expert takes ") is some(expert) and years <= expert
+  expect text.contains("A river of legend!") == is_expert
+  expect text.contains("A swift river!") == (years <= par and not is_expert)
+  expect text.contains("A patient river.") == (years > par)
+}
+
+test "the praise agrees with the years on the finish" {
+  set_time_limit(120s)
+  (river, sample) = (each(River.all), each(0..sample_count))
+  dealt = Deal.new(river, u32(sample))
+  start = Game.new(dealt.valley)
+  for game in [Pilot.steady.play(start), Pilot.nimble.play(start), finished_sample(river, sample)] {
+    if game.outcome() is not some(:reached_lake) { continue }
+
+    text = finish_text(game)
+    expect_fair_praise(text, years_after(text, " ages (") else panic("the time isn't shown"))
+  }
+
+  // Few games end within a turn of either time.
+  for time in [dealt.par_years, dealt.expert_years else dealt.par_years] {
+    for years in [time - 5, time, time + 5] {
+      expect_fair_praise(standing_text(years, dealt), years)
+    }
+  }
 }
 
 test "the gravel and the boulders are those in the gorge, and add up to the blocks that fell" {
