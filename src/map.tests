@@ -1,22 +1,26 @@
 import ./pilots { Pilot }
-import ./samples { plain_overhang, sample_count, snapshots, wander }
+import ./samples { cells_of, plain_overhang, plain_rock_mark, sample_count, snapshots, wander }
 import ./valley { River, Valley }
 
-// Reads the map back, as the mark that it shows for each spot that's in view.
-fn marks_on_map(game: Game) -> Map<Spot, Text> {
-  var frame = Frame.new((columns, 20)), marks = Map<Spot, Text>()
+// Reads the map back, as the tile that it shows for each spot that's in view.
+fn tiles_on_map(game: Game) -> Map<Spot, Tile> {
+  var frame = Frame.new((columns, 20)), tiles = Map<Spot, Tile>()
   draw(edit frame, game)
   top = max(lip.head_row(game.cliff) + 13, 17)
-  for y, line in frame.text().lines() {
+  for y, cells in cells_of(frame) {
     if not (0 <= top - y < game.valley.rows()) { continue }
 
-    cells = line.pad_end(columns).char_list()
     for column in 0..width {
-      marks[spot_at(column, top - y)] = "{cells[2 * column]}{cells[2 * column + 1]}"
+      (left, right) = (cells[2 * column], cells[2 * column + 1])
+      tiles[spot_at(column, top - y)] = Tile { mark: "{left.0}{right.0}", style: left.1 }
     }
   }
 
-  marks
+  tiles
+}
+
+fn marks_on_map(game: Game) -> Map<Spot, Text> {
+  Map.of_pairs(tiles_on_map(game).map((spot, tile) => (spot, tile.mark)))
 }
 
 fn expect_true_block(game: Game, spot: Spot, mark: Str) {
@@ -124,4 +128,56 @@ test "a home flashes red only while it hangs at the limit" {
   }
 
   expect red_turns >= 5
+}
+
+test "the map shows a bed of clay, a bed of sandstone and a pillar of granite" {
+  marks = marks_on_map(Game.new(Valley.new(:beck, 1)))
+  expect marks.get(spot_at(each(5..=8), 4)) == "··"
+  expect marks.get(spot_at(12, 9)) == "░░"
+  expect marks.get(spot_at(9, 11)) == "▓▓"
+}
+
+// A block that has only its surface to show has its rock's mark, or one of four kinds of cover.
+fn expect_true_surface(game: Game, spot: Spot, tile: Tile) {
+  (rock, is_riverbed) = (game.valley.rocks[spot], game.valley.is_riverbed(spot))
+  match tile.mark {
+    "││" | "╎╎" => expect rock is :clay | :shale and is_under_current(game, spot)
+    "::" => expect is_riverbed and game.ledges.all(ledge => ledge.block / 23 > spot / 23)
+    "~ " => expect is_riverbed and rock is :shale
+    "♣ " => expect not is_riverbed and rock is not :clay
+    else => {
+      expect tile.mark == plain_rock_mark(rock)
+
+      // In the open river it has the key's colors too.
+      if is_riverbed and not is_under_current(game, spot) { expect tile == riverbed_tile(rock) }
+    }
+  }
+}
+
+test "the map shows the rock that's really there, and hides little of it" {
+  set_time_limit(120s)
+  for game in snapshots(each(River.all), each(0..sample_count)) {
+    surfaces = tiles_on_map(game)
+      .filter((spot, tile) => { game.cliff.caps[spot] is :standing and is_scenery(tile.mark) })
+
+    for spot, tile in surfaces { expect_true_surface(game, spot, tile) }
+
+    // The current covers one block in a row. Ripples and trees are scattered.
+    current = surfaces.filter((_, tile) => tile.mark is "││" | "╎╎")
+    expect Set.of(current.map((spot, _) => spot / 23)).size == current.size
+    expect surfaces.count((_, tile) => tile.mark is "~ " | "♣ ") * 4 < surfaces.size
+  }
+}
+
+test "the rock tints whatever covers it, so no two rocks have the same ground color" {
+  set_time_limit(120s)
+  for game in snapshots(each(River.all), 0) {
+    var rock_under = Map<tui.Color, Rock>()
+    for spot, tile in tiles_on_map(game) {
+      if game.cliff.caps[spot] is :standing and is_scenery(tile.mark) {
+        rock = game.valley.rocks[spot]
+        expect rock_under.get_or_insert(tile.style.background, rock) == rock
+      }
+    }
+  }
 }

@@ -1,13 +1,17 @@
 import ./grid { steps_between }
 import ./pilots { Pilot }
-import ./samples { plain_overhang, sample_count, snapshots, steps_to_rock }
+import ./samples {
+  cells_of, plain_overhang, plain_rock_mark, sample_count, snapshots, steps_to_rock,
+}
 import ./valley { River, Valley, Village }
 
-fn panel_text(game: Game) -> Text {
+fn panel_frame(game: Game) -> Frame {
   var frame = Frame.new((columns, 20))
   draw(edit frame, game)
-  frame.text()
+  frame
 }
+
+fn panel_text(game: Game) -> Text { panel_frame(game).text() }
 
 test "the limit on the screen is the one that blocks fall at" {
   (river, limit) = each((River.beck, 1), (River.water, 2), (River.torrent, 3))
@@ -118,4 +122,26 @@ test "the gauges show the way to the lake, and what's left of the boulder or the
     rock = game.valley.rocks[prop]
     expect_gauge(text, "Cutting {rock.name} ", game.cliff.rock[prop], rock.strength)
   }
+}
+
+// The tile that the key shows before this label.
+fn key_tile(game: Game, label: Str) -> map.Tile {
+  for cells in cells_of(panel_frame(game))[17..] {
+    for x in 0..cells.size - 3 {
+      if cells[x + 2..].map(cell => "{cell.0}").join("").starts_with(" {label}") {
+        return map.Tile { mark: "{cells[x].0}{cells[x + 1].0}", style: cells[x].1 }
+      }
+    }
+  }
+
+  panic("the key has no {label}")
+}
+
+test "the key gives each rock its own mark, in the colors that it has in the river" {
+  game = Game.new(Valley.new(each(River.all), 1))
+  tiles = Rock.all.map(rock => key_tile(game, rock.name))
+  expect tiles.map(tile => tile.mark) == Rock.all.map(rock => "{plain_rock_mark(rock)}")
+  expect tiles == Rock.all.map(rock => map.riverbed_tile(rock))
+  expect tiles.all(tile => tiles.count(other => other.style == tile.style) == 1)
+  expect key_tile(game, "boulder").mark == "()" and key_tile(game, "your current").mark == "▼▼"
 }

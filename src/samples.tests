@@ -4,7 +4,7 @@ import random
 import extra/tui { Frame, Style }
 import ./game { Direction, Game }
 import ./pilots { Pilot }
-import ./valley { River, Valley }
+import ./valley { River, Rock, Valley }
 
 const columns = 23
 
@@ -53,6 +53,13 @@ pub fn steps_to_rock(game: Game, block: Size) -> List<Int> {
 
 pub fn plain_overhang(game: Game, block: Size) -> Int {
   steps_to_rock(game, block).min() else panic("the block hangs in the air")
+}
+
+pub table plain_rock_mark(rock: Rock) -> Str {
+  :clay      => "··"
+  :shale     => "  "
+  :sandstone => "░░"
+  :granite   => "▓▓"
 }
 
 // The character and the style in each cell, by row. A row may stop at its last mark.
