@@ -30,6 +30,20 @@ test "the limit on the screen is the one that blocks fall at" {
   expect panel_text(game).contains("Shielded by rubble")
 }
 
+test "the side view has a boulder while the cliff is shielded, and spray while it's being cut" {
+  var game = Game.new(Valley.new(:beck, 1))
+  while game.year < 100 { game.advance() }
+  shielded = panel_text(game)
+  expect shielded.contains("Shielded by rubble") and not shielded.contains("°")
+  expect shielded.lines()[5].contains("▄████▄") and shielded.lines()[6].contains("██████")
+
+  while game.year < 200 { game.advance() }
+  cutting = panel_text(game)
+  expect cutting.contains("Cutting shale") and not cutting.contains("█")
+  expect cutting.lines()[4..6].any(line => line.contains("°"))
+  expect cutting.lines()[6].contains("*°*°*")
+}
+
 test "a village shows a warning for a second or more before it falls" {
   var game = Game.new(Valley.new(each(River.all), 1)), warned_turns = 0
   while game.outcome() is none {

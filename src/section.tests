@@ -1,0 +1,52 @@
+import ./samples { plain_rock_mark, sample_count, snapshots, wander }
+import ./valley { River }
+
+fn side_frame(game: Game) -> Frame {
+  var frame = Frame.new((columns, rows))
+  draw(edit frame, game)
+  frame
+}
+
+// The six columns under the fall, in the two lowest rows.
+fn foot_of_fall(lines: [Str]) -> List<Text> {
+  lines[5..].map(line => line.char_list()[6..12].map(mark => "{mark}").join(""))
+}
+
+table plain_boulder(mass: Int) -> List<Text> {
+  41..=60 => ["▄████▄", "██████"]
+  21..=40 => [" ▄▄▄▄ ", "▐████▌"]
+  else    => ["      ", " ▄██▄ "]
+}
+
+test "in every turn there's a boulder if the main current lands on one, and otherwise spray" {
+  set_time_limit(120s)
+  wander(each(River.all), each(0..sample_count), game => {
+    ledge = game.main_ledge()
+    if game.cliff.caps[ledge.block] is not :standing { return }
+
+    text = side_frame(game).text()
+    foot = foot_of_fall(text.lines())
+    if game.cliff.caps[ledge.pool] is :boulder(mass) {
+      expect foot == plain_boulder(mass)
+      expect not text.contains("°") and not text.contains("*")
+    } else {
+      expect foot[1].contains("*°*°")
+      expect not text.contains("█") and not foot[0].contains("▄")
+    }
+  })
+}
+
+test "the layers are rocks that hold the ledge up" {
+  set_time_limit(120s)
+  for game in snapshots(each(River.all), each(0..sample_count)) {
+    block = game.main_ledge().block
+    if game.cliff.caps[block] is not :standing { continue }
+
+    // From the side, shale has a line where the map leaves it blank.
+    marks = game.cliff.props(block)
+      .map(prop => plain_rock_mark(game.valley.rocks[prop]).replace(" ", "─"))
+    for line in side_frame(game).text().lines()[2..] {
+      expect marks.any(mark => line.ends_with(mark))
+    }
+  }
+}
