@@ -181,3 +181,45 @@ test "the rock tints whatever covers it, so no two rocks have the same ground co
     }
   }
 }
+
+const amber = ink(paint.amber).color
+
+test "a block at the limit has an amber digit, and the one beside it that isn't doesn't" {
+  var game = Game.new(Valley.new(:water, 1))
+  while game.year < 500 { game.advance() }
+
+  tiles = tiles_on_map(game)
+  expect tiles.get(spot_at(10, 4)) is some(tile) and tile.mark == "2 " and tile.style.color == amber
+  expect tiles.get(spot_at(9, 4)) is some(tile) and tile.mark == "1 " and tile.style.color != amber
+}
+
+fn expect_true_colors(game: Game, spot: Spot, style: Style) {
+  overhang = plain_overhang(game, spot)
+  is_at_limit = overhang == game.valley.river.limit
+  if game.valley.villages.first_where(village => village.homes.has(spot)) is some(village) {
+    is_calm = overhang == 0 or game.has_passed(village)
+    is_red = not is_calm and is_at_limit and game.year % 30 < 15
+    expect style == bold(
+      paint.night,
+      if is_calm { paint.thatch } else if is_red { paint.alarm } else { paint.amber },
+    )
+  } else if spot == game.main_ledge().block {
+    expect style == bold(paint.lake_blue, paint.foam)
+  } else if game.ledges.any(ledge => ledge.block == spot) {
+    expect style == bold(paint.night, paint.spray)
+  } else if overhang > 0 and not game.is_held_for_good(spot) {
+    expect style.color == if is_at_limit { amber } else { ink(paint.chalk).color }
+    expect style.background != amber
+  } else {
+    expect style.color != amber and style.background != amber
+  }
+}
+
+test "a hanging block's digit is amber exactly at the limit, and ledges and homes keep their colors" {
+  set_time_limit(120s)
+  for game in snapshots(each(River.all), each(0..sample_count)) {
+    for spot, tile in tiles_on_map(game) {
+      if game.cliff.caps[spot] is :standing { expect_true_colors(game, spot, tile.style) }
+    }
+  }
+}

@@ -106,6 +106,21 @@ fn true_status(game: Game, village: Village) -> Text {
   if worst == 0 { "on solid rock" } else { "overhang {worst} of {game.valley.river.limit}" }
 }
 
+test "a village's overhang is red at the limit, and amber before that" {
+  set_time_limit(120s)
+  river = each(River.all)
+  for game in snapshots(river, each(0..sample_count)) {
+    cells = cells_of(panel_frame(game))
+    for at, village in game.valley.villages {
+      status = true_status(game, village)
+      if not status.starts_with("overhang") { continue }
+
+      is_at_limit = status == "overhang {river.limit} of {river.limit}"
+      expect cells[12 + at][15] == ('o', bold(if is_at_limit { paint.alarm } else { paint.amber }))
+    }
+  }
+}
+
 // A gauge has ten marks, and is only empty when nothing is left.
 fn expect_gauge(text: Str, label: Str, part: Int, whole: Int) {
   line = text.lines().first_where(line => line.starts_with(label)) else panic("there's no {label}")

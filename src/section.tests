@@ -1,4 +1,4 @@
-import ./samples { plain_rock_mark, sample_count, snapshots, wander }
+import ./samples { cells_of, plain_rock_mark, sample_count, snapshots, wander }
 import ./valley { River }
 
 fn side_frame(game: Game) -> Frame {
@@ -47,6 +47,20 @@ test "the layers are rocks that hold the ledge up" {
       .map(prop => plain_rock_mark(game.valley.rocks[prop]).replace(" ", "─"))
     for line in side_frame(game).text().lines()[2..] {
       expect marks.any(mark => line.ends_with(mark))
+    }
+  }
+}
+
+test "a block of the cap is amber exactly when its digit is the limit" {
+  set_time_limit(120s)
+  river = each(River.all)
+  for game in snapshots(river, each(0..sample_count)) {
+    if game.cliff.caps[game.main_ledge().block] is not :standing { continue }
+
+    cap = cells_of(side_frame(game))[1]
+    for x in 11..31 by 4 {
+      (mark, style) = cap[x]
+      expect (style.background == ink(paint.amber).color) == ("{mark}" == "{river.limit}")
     }
   }
 }
