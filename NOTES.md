@@ -4,13 +4,17 @@
 1. A cap block falls only when it hangs out further than the overhang limit on the screen, and then
    it always does.
 2. Every fallen block becomes exactly one boulder, and no boulder comes from anywhere else.
-3. The water units along the lip always add up to the river's flow.
+3. The water units along the lip always add up to the river's flow on the screen, in every state of the
+   sluice.
 4. Water that lands on a boulder doesn't wear the cliff, and only water grinds a boulder down.
 5. I win only by reaching the lake with every village standing.
 6. Every valley that I'm dealt can be won, and none wins itself.
 7. A village that's shown as "safe for good" never falls.
 8. Apart from Ctrl-C, no single key quits or replaces a game that's running, however often I press it.
 9. The praise on the finish always agrees with the years that are shown there.
+10. The sluice neither makes nor loses water. All that the lake has supplied in a game has gone over the
+    lip or is in the store, which is never below empty or above full.
+11. Whatever I do with the sluice, the game never stalls, and rule 7 still holds.
 
 ## Other rules
 - Rock to the side holds a ledge up. A block's overhang is the number of steps, along and across the
@@ -23,19 +27,34 @@
   quit at once from the menu, a pause, the finish, and the message that the terminal is too small. Ctrl-C
   quits from anywhere. While a game runs, the bottom line offers `space pause or quit`.
 - Keys that arrive together count in the order typed.
+- In each turn the lake supplies that age's flow, and the river's flow is what passes the sluice. Every
+  game starts with the sluice open and nothing stored.
+  - Open, it passes the whole supply.
+  - Shut, it passes a quarter, rounded down, and stores the rest. The store holds 30 times the river's
+    usual flow, whatever the climate, and what doesn't fit flows too. Once it's full, the next turn is a
+    flood.
+  - A flood passes the supply, and twice the usual flow from the store, or all that's left if that's less.
+    It can't be stopped. Once the store is empty, the sluice is open.
+- `↑`, `w` or `k` shuts an open sluice. `↓`, `s` or `j` turns a shut one into a flood, or just opens it if
+  nothing is stored. Capitals work too. In any other state, or when no game is running, they do nothing and
+  aren't remembered. A key counts from the next turn, and the water on the screen changes at once.
+- While a game is shown, so are par, the sluice's state and its store. They warn by color exactly while a
+  shut sluice is three quarters full or more. A trickle looks thin and a flood fierce, on the map and from
+  the side.
 - The lip has at most one ledge in a column: the head of the gorge, and the side walls next to it. A
   ledge dries up once its pool is more than two rows behind the head, and if the main current was on it,
   that slides to the nearest ledge, or to the left one in a tie.
 - The water is divided 34 to 2 to 1 among the main current, each of its neighbors and each other ledge.
-  The main current takes what rounding leaves over.
+  The main current takes what rounding leaves over. A share of 0 is shown, and does nothing.
 - Water wears one prop at a time: the nearest, and of those the weakest. A tie goes to the one furthest
   downstream, and then to the left. What's left of a stream when its prop gives way is lost.
-- A boulder takes at least two seconds to grind. One that the lip leaves behind stays in the gorge.
-- The first age is mild. A wet age has 130% of the river's usual flow, and a dry one 80%.
+- A boulder loses the water that lands on it, up to 3 units a turn, or 6 in every turn of a flood, including
+  the last. One that the lip leaves behind stays in the gorge.
+- The first age is mild. A wet age supplies 130% of the river's usual flow, and a dry one 80%.
 - A village that falls in the same turn as the lake is reached is still a loss.
 - A village is "safe for good" once each of its homes has a prop that the water can no longer reach.
 - Where the map draws a rock's mark on a standing block, it's the mark of the rock at that spot. The key
-  gives each rock its own mark.
+  gives each rock its own mark. On the banks the four rocks are easy to tell apart, and none looks like river.
 - A hanging block's digit is amber exactly when it's at the limit. Ledges and homes keep their own colors.
 - The side view shows a boulder exactly when the main current lands on one.
 - A home that's also a ledge is drawn as `⌂▼` or `⌂▾`, without its digit. The panel has the village's worst
@@ -43,9 +62,12 @@
 - If a valley fails the pilots' trial, as about one in 700 does on The Old Thunder, that river deals the
   next number instead, even with `--valley`. The other rivers still deal the one that was asked for. The
   number after the largest is 0.
-- Par is the time of a pilot that doesn't dodge rubble. The expert's time is that of one that does, and
-  is shown only if that pilot won, and was quicker. The finish gives both in exact years, with commas, and
-  the player's own time in both ages and years.
+- Par is the time of a pilot that doesn't dodge rubble, and never touches the sluice. The expert dodges,
+  and plays once with the sluice and once without. Its time is that of its quicker win, and is shown only if
+  that beats par. No pilot presses more than one key in three turns.
+- The finish of a win gives par and the expert's time in exact years, with commas, and the player's own time
+  in both ages and years.
+- On the finish, each of the first 20 ages has its own color, and neighbors are easy to tell apart.
 - A win is "a river of legend" if it's no slower than the expert's time, or else "swift" if it's no slower
   than par, or else "patient".
 - Time stands still while the terminal is smaller than 80 by 24.
