@@ -9,10 +9,6 @@ import ./grid { Spot, distance, steps_between, width }
 // How much water a boulder takes to grind down.
 pub const boulder_mass = 60
 
-// A boulder loses no more than this in one turn, however much water lands on it. That's why the
-// main current is wasted on rubble.
-pub const max_grinding = 3
-
 // How many steps a cap block can be from soft rock and still stand.
 pub type Limit = Int where 1 <= it <= 3
 
@@ -90,8 +86,9 @@ pub fn Cliff.overhang(self, block: Spot) -> Int {
 // The prop that water over this block wears first: the nearest, and of those the weakest.
 pub fn Cliff.next_prop(self, block: Spot) -> Spot? { first_prop(@rock, block, @limit) }
 
-// Pours the streams for one turn, and returns the blocks that fell.
-pub fn Cliff.erode(edit self, streams: [Stream]) -> List<Spot> {
+// Pours the streams for one turn, and returns the blocks that fell. A boulder loses no more than
+// `max_grinding`, however much water lands on it.
+pub fn Cliff.erode(edit self, streams: [Stream], max_grinding: Size) -> List<Spot> {
   proved require every stream in streams { stream.pool < @caps.size }
   proved require streams.size <= width
   claim @limit == old @limit and @caps.size == old @caps.size
@@ -118,10 +115,10 @@ pub fn Cliff.erode(edit self, streams: [Stream]) -> List<Spot> {
     }
   }
 
-  // Only water that lands on a boulder grinds it, by three units a turn at most.
+  // Only water that lands on a boulder grinds it, and by no more than the maximum.
   claim every spot in 0..@caps.size {
     if (old @caps)[spot] is :boulder(mass) {
-      is_ground_by(water_on(spot, streams), mass, @caps[spot])
+      is_ground_by(min(water_on(spot, streams), max_grinding), mass, @caps[spot])
     }
   }
 
@@ -136,7 +133,7 @@ pub fn Cliff.erode(edit self, streams: [Stream]) -> List<Spot> {
   claim if is_cutting(streams, old @rock, old @caps, @limit) { @rock.sum() < (old @rock).sum() }
 
   has_lost_prop = wear(edit @rock, streams, @caps, @limit)
-  grind(edit @caps, streams)
+  grind(edit @caps, streams, max_grinding)
   if has_lost_prop { collapse(edit @caps, @rock, @limit) } else { [] }
 }
 
@@ -150,8 +147,8 @@ pub spec fn is_ground_from(before: Cap, after: Cap) -> Bool {
   }
 }
 
-pub spec fn is_ground_by(water: Int, mass: Int, after: Cap) -> Bool {
-  left = mass - min(water, 3)
+pub spec fn is_ground_by(loss: Int, mass: Int, after: Cap) -> Bool {
+  left = mass - loss
   if left > 0 { after is :boulder(now) and now == left } else { after is :gravel }
 }
 
@@ -234,13 +231,13 @@ fn wear(edit rock: [Size], streams: [Stream], caps: [Cap], limit: Limit) -> Bool
   has_lost_prop
 }
 
-fn grind(edit caps: [Cap], streams: [Stream]) {
+fn grind(edit caps: [Cap], streams: [Stream], max_grinding: Size) {
   proved require streams.size <= width
   claim caps.count(cap => is_rubble(cap)) == (old caps).count(cap => is_rubble(cap))
   claim every spot in 0..caps.size { is_ground_from((old caps)[spot], caps[spot]) }
   claim every spot in 0..caps.size {
     if (old caps)[spot] is :boulder(mass) {
-      is_ground_by(water_on(spot, streams), mass, caps[spot])
+      is_ground_by(min(water_on(spot, streams), max_grinding), mass, caps[spot])
     }
   }
 

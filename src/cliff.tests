@@ -10,7 +10,7 @@ fn even_cliff(limit: Limit, strength: Size) -> Cliff {
   Cliff.new(limit, rock)
 }
 
-fn Cliff.pour(edit self, units: Size) -> List<Spot> { @erode([Stream { ledge, pool, units }]) }
+fn Cliff.pour(edit self, units: Size) -> List<Spot> { @erode([Stream { ledge, pool, units }], 3) }
 
 test "a block stands at the limit, and falls when its last prop goes" {
   // These are the spots within the limit, less the mouth and any that are off the grid.
@@ -46,19 +46,20 @@ test "one pillar can hold several blocks, and each becomes its own boulder" {
   expect cliff.boulder_count() == 3
 }
 
-test "a boulder shields the cliff until it's ground down, and a flood is no quicker" {
+test "a boulder shields the cliff until it's ground down, and more water is no quicker" {
+  (max_grinding, turns) = each((3, 20), (6, 10))
   var cliff = even_cliff(1, 10)
   for _ in 0..4 { _ = cliff.pour(10) }
   before = cliff.rock
-  streams = [Stream { ledge: spot_at(11, 2), pool: ledge, units: each(3, 1000) }]
+  streams = [Stream { ledge: spot_at(11, 2), pool: ledge, units: each(max_grinding, 1000) }]
 
-  for _ in 0..20 {
+  for _ in 0..turns {
     expect cliff.caps[ledge] is :boulder(_)
-    _ = cliff.erode(streams)
+    _ = cliff.erode(streams, max_grinding)
   }
 
   expect cliff.caps[ledge] is :gravel and cliff.rock == before
-  _ = cliff.erode(streams)
+  _ = cliff.erode(streams, max_grinding)
   expect cliff.rock != before
 }
 
@@ -69,22 +70,18 @@ test "a shielded flood adds nothing to the trickle beside it" {
   trickle = Stream { ledge: spot_at(12, 1), pool, units: 1 }
 
   var trickled = copy cliff
-  _ = trickled.erode([trickle])
+  _ = trickled.erode([trickle], 3)
   expect trickled.rock.sum() == cliff.rock.sum() - 1
 
-  _ = cliff.erode(each([flood, trickle], [trickle, flood]))
+  _ = cliff.erode(each([flood, trickle], [trickle, flood]), 3)
   expect cliff.rock == trickled.rock
 }
 
 test "streams that land on one boulder grind it no faster than one does" {
   var cliff = even_cliff(1, 10)
   for _ in 0..4 { _ = cliff.pour(10) }
-  _ = cliff.erode([spot_at(10, 1), spot_at(12, 1)].map(side => Stream {
-    ledge: side,
-    pool: ledge,
-    units: 2,
-  }))
-
+  sides = [spot_at(10, 1), spot_at(12, 1)]
+  _ = cliff.erode(sides.map(side => Stream { ledge: side, pool: ledge, units: 2 }), 3)
   expect cliff.caps[ledge] == :boulder(57)
 }
 
@@ -93,5 +90,14 @@ test "rock at the far end of the row before holds nothing up" {
   block = spot_at(0, 1)
   (rock[block - 1], rock[block]) = (9, 9)
   var cliff = Cliff.new(3, rock)
-  expect cliff.erode([Stream { ledge: block, pool: 0, units: 9 }]) == [block]
+  expect cliff.erode([Stream { ledge: block, pool: 0, units: 9 }], 3) == [block]
+}
+
+test "a share of 0 neither wears the rock nor grinds a boulder" {
+  var cliff = even_cliff(1, 10)
+  for _ in 0..4 { _ = cliff.pour(10) }
+  before = copy cliff
+  on_boulder = Stream { ledge: spot_at(11, 2), pool: ledge, units: 0 }
+  on_rock = Stream { ledge: spot_at(12, 0), pool, units: 0 }
+  expect cliff.erode([on_boulder, on_rock], 6).is_empty() and cliff == before
 }

@@ -1,4 +1,4 @@
-// One game: the passing years, the player's main current, and how it ends.
+// One game: the passing years, the player's main current and sluice, and how it ends.
 must only panic explicitly
 
 import ./cliff {
@@ -7,10 +7,18 @@ import ./cliff {
 }
 import ./grid { Spot, column_of, distance, row_of, width }
 import ./lip { Ledge, is_lip, is_uncut_beyond }
+import ./sluice { Lever, Sluice }
 import ./valley { Valley, Village }
 
 pub const years_per_turn = 5
 pub const years_per_age = 1000
+
+// A boulder loses no more than this in one turn, however much water lands on it. That's why the
+// main current is wasted on rubble.
+table max_grinding(state: sluice.State) -> Size {
+  :open or :shut => 3
+  :flood         => 6
+}
 
 pub type Direction = left | right
 
@@ -31,10 +39,12 @@ pub type Game {
   pub readonly ledges: List<Ledge>,
   // The index of the ledge that the main current pours over.
   pub readonly main: Size,
+  pub readonly sluice: Sluice,
 }
   claim @main < @ledges.size <= width
   claim @cliff.caps.size == @valley.channels.size * width
   claim @cliff.limit == @valley.river.limit
+  claim @sluice.river == @valley.river
   claim has_gorge(@cliff)
   // The last collapse of a won game leaves the ledges as they were.
   claim is_breached(@cliff) or is_lip(@ledges, @cliff)
@@ -68,16 +78,26 @@ pub spec fn is_safe(cliff: Cliff, block: Int) -> Bool {
 pub fn Game.new(take valley: Valley) -> Game {
   claim identical(result.valley, valley) and result.year == 0 and result.falls.is_empty()
   claim all_stand(valley.villages, result.cliff) and not is_breached(result.cliff)
+  claim result.sluice.state is :open and result.sluice.stored == 0
 
   uncut = valley.uncut_cliff()
   ledges = lip.ledges(uncut)
-  Game { valley, cliff: uncut, main: nearest_ledge(ledges, width / 2), ledges }
+  Game {
+    sluice: Sluice.new(valley.river),
+    valley,
+    cliff: uncut,
+    main: nearest_ledge(ledges, width / 2),
+    ledges,
+  }
 }
 
 // The first age is age 0.
 pub fn Game.age(self) -> Size { @year / years_per_age }
 
-pub fn Game.flow(self) -> Size { @valley.flow_in(@age()) }
+pub fn Game.supply(self) -> Size { @valley.supply_in(@age()) }
+
+// The river's flow is what passes the sluice.
+pub fn Game.flow(self) -> Size { @sluice.flow(@supply()) }
 
 pub fn Game.streams(self) -> List<Stream> {
   claim result.sum(stream => stream.units) == @flow()
@@ -179,6 +199,13 @@ pub fn Game.swing(edit self, direction: Direction) {
   }
 }
 
+pub fn Game.pull(edit self, lever: Lever) {
+  claim identical(self, Game { ..old self, sluice: @sluice })
+  claim @sluice.stored == old @sluice.stored
+
+  @sluice.pull(lever)
+}
+
 // Lets one turn pass, unless the game is over.
 pub fn Game.advance(edit self) {
   claim identical(@valley, old @valley)
@@ -207,16 +234,23 @@ pub fn Game.advance(edit self) {
   // The water that `streams` gives, as the screen shows it, is just what wears and grinds.
   spec before = old @cliff
   spec streams = (old self).streams()
+  spec most_ground = if old @sluice.state is :flood { 6 } else { 3 }
   claim if (old self).outcome() is none {
     @year == old @year + years_per_turn
       and @cliff.rock == worn(before.rock, streams, before.caps, before.limit)
       and every spot in 0..before.caps.size {
         if before.caps[spot] is :boulder(mass) {
-          is_ground_by(water_on(spot, streams), mass, @cliff.caps[spot])
+          is_ground_by(min(water_on(spot, streams), most_ground), mass, @cliff.caps[spot])
         }
       }
   } else {
     identical(self, old self)
+  }
+
+  // All that the lake supplies goes over the lip or into the store, and no other water does.
+  claim if (old self).outcome() is none {
+    streams.sum(stream => stream.units) + @sluice.stored
+      == @valley.supply_in(old @year / 1000) + old @sluice.stored
   }
 
   // Water that lands on a boulder is lost to the cliff.
@@ -245,8 +279,10 @@ pub fn Game.advance(edit self) {
 
   if @outcome() is not none { return }
 
-  fallen = @cliff.erode(@streams())
+  supply = @supply()
+  fallen = @cliff.erode(@streams(), max_grinding(@sluice.state))
   proof safe_blocks_stay_safe(before, @cliff, streams)
+  @sluice.pass(supply)
   @year = Size.of(@year + years_per_turn) else panic("no game lasts for 2^56 years")
   record_falls(edit @falls, fallen, @year)
 

@@ -32,7 +32,7 @@ test "an age is 200 turns, and the flow changes with it" {
   for _ in 0..199 { game.advance() }
   expect game.age() == 0 and game.flow() == 190
   game.advance()
-  expect game.age() == 1 and game.flow() == game.valley.flow_in(1)
+  expect game.age() == 1 and game.flow() == game.valley.supply_in(1)
 }
 
 test "the lip and the record of falls stay sound, however it's steered" (
@@ -150,5 +150,62 @@ test "a village that has been passed stays safe, even if the player turns on it"
         expect turned.has_passed(village) and turned.overhang_of(village) is not none
       }
     }
+  }
+}
+
+fn Game.advance_to(edit self, year: Size) {
+  while @year < year {
+    expect @outcome() is none
+    @advance()
+  }
+}
+
+test "a flood grinds a boulder twice as fast, in its last turn too, and still doesn't get past it" {
+  var game = new_game(:beck, 1)
+  game.advance_to(80)
+  pool = game.main_ledge().pool
+  expect game.cliff.caps[pool] == :boulder(60)
+
+  var untouched = copy game
+  untouched.advance_to(175)
+  expect untouched.cliff.caps[pool] == :boulder(3)
+  untouched.advance_to(180)
+  expect untouched.cliff.caps[pool] is :gravel
+
+  game.pull(:shut)
+  game.advance_to(120)
+  expect game.cliff.caps[pool] == :boulder(36) and game.sluice.stored == 512
+
+  game.pull(:release)
+  rock = game.cliff.rock.sum()
+  spill = game.streams().filter(stream => stream.pool != pool).sum(stream => stream.units)
+  game.advance_to(125)
+  expect game.flow() == 255 and rock - game.cliff.rock.sum() <= spill
+
+  game.advance_to(135)
+  expect game.cliff.caps[pool] == :boulder(18) and game.sluice.stored == 2 and game.flow() == 87
+  game.advance_to(140)
+  expect game.cliff.caps[pool] == :boulder(12) and game.sluice.state is :open
+  game.advance_to(155)
+  expect game.cliff.caps[pool] == :boulder(3)
+  game.advance_to(160)
+  expect game.cliff.caps[pool] is :gravel
+}
+
+test "the trickle follows the climate, and what a flood adds doesn't" {
+  var game = new_game(:beck, 1)
+  game.advance_to(950)
+  game.pull(:shut)
+  game.advance_to(995)
+  expect game.flow() == 21
+  game.advance_to(1000)
+  expect game.supply() == 110 and game.flow() == 27
+
+  game.advance_to(1010)
+  expect game.sluice.stored == 806
+  game.pull(:release)
+  for flow in [280, 280, 280, 280, 236, 110] {
+    expect game.flow() == flow
+    game.advance()
   }
 }

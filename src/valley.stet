@@ -91,8 +91,10 @@ pub fn Valley.is_riverbed(self, spot: Spot) -> Bool {
 // The first age is age 0, and the climates repeat.
 pub fn Valley.climate_in(self, age: Size) -> Climate { @climates[age % @climates.size] }
 
-pub fn Valley.flow_in(self, age: Size) -> Size {
-  claim result > 0
+// The water that the lake gives in each turn of this age.
+pub fn Valley.supply_in(self, age: Size) -> Size {
+  // Even a shut sluice lets some of it through.
+  claim result >= 4
 
   @river.usual_flow * @climate_in(age).flow_percent / 100
 }

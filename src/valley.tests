@@ -35,10 +35,10 @@ test "only the mouth is open at first, and it's in the riverbed" (river: River, 
 
 test "the first age is mild, and there are wet and dry ones after it" (number: u32) {
   valley = Valley.new(:water, number)
-  expect valley.flow_in(0) == 130
-  expect List.filled_by(7, age => valley.flow_in(age)).sorted()
+  expect valley.supply_in(0) == 130
+  expect List.filled_by(7, age => valley.supply_in(age)).sorted()
     == [104, 104, 130, 130, 130, 169, 169]
-  expect valley.flow_in(7_000_001) == valley.flow_in(1)
+  expect valley.supply_in(7_000_001) == valley.supply_in(1)
 }
 
 test "the river doesn't widen into a village that's close to the lake" {
