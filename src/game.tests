@@ -132,7 +132,7 @@ test "time stops when the game is over" {
   expect later.year == ended.year and later.cliff.rock == ended.cliff.rock
 }
 
-test "a village that has been passed stays safe, even if the player turns on it" {
+test "a village that has been passed stays safe, even if the player turns on it, or floods it" {
   set_time_limit(120s)
   var game = new_game(each(River.all), u32(each(5, 6)))
   for village in copy game.valley.villages {
@@ -142,9 +142,10 @@ test "a village that has been passed stays safe, even if the player turns on it"
       game.advance()
     }
 
-    for direction in Direction.all {
+    for (direction, floods) in Direction.all.flat_map(side => [(side, false), (side, true)]) {
       var turned = copy game
       for _ in 0..300 {
+        if floods { turned.pull(:shut) }
         turned.swing(direction)
         turned.advance()
         expect turned.has_passed(village) and turned.overhang_of(village) is not none
@@ -206,6 +207,34 @@ test "the trickle follows the climate, and what a flood adds doesn't" {
   game.pull(:release)
   for flow in [280, 280, 280, 280, 236, 110] {
     expect game.flow() == flow
+    game.advance()
+  }
+}
+
+test "all that the lake has supplied in a whole game has gone over the lip, or is in the store" {
+  set_time_limit(120s)
+  river = each(River.all)
+  var supplied = 0, poured = 0, last_seen: Game? = none
+  wander(river, each(0..sample_count), game => {
+    if last_seen is some(before) and game.year > before.year {
+      supplied += river.usual_flow * before.valley.climate_in(before.year / 1000).flow_percent / 100
+      poured += before.streams().sum(stream => stream.units)
+      expect game.cliff != before.cliff
+    }
+
+    expect supplied == poured + game.sluice.stored and game.sluice.stored <= 30 * river.usual_flow
+    last_seen = game
+  })
+}
+
+test "a game ends even if the sluice is shut whenever it can be" {
+  set_time_limit(120s)
+  var game = new_game(each(River.all), 1)
+  releases = each(false, true)
+  while game.outcome() is none {
+    expect game.year < 10_000
+    if releases { game.pull(:release) }
+    game.pull(:shut)
     game.advance()
   }
 }

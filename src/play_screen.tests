@@ -1,7 +1,7 @@
 import ./samples { sample_count, snapshots }
 import ./valley { River }
 
-test "the water on the screen is what's poured, and adds up to the flow of the age that's shown" {
+test "the water on the screen is what's poured, and adds up to what the sluice lets through" {
   set_time_limit(120s)
   (river, flows) = each(
     (River.beck, [("mild", 85), ("wet", 110), ("dry", 68)]),
@@ -14,11 +14,18 @@ test "the water on the screen is what's poured, and adds up to the flow of the a
     draw(edit frame, game)
     text = frame.text()
     lines = text.lines()
-    (_, flow) = flows.first_where(((climate, _)) => lines[0].contains("({climate})"))
+    (_, supply) = flows.first_where(((climate, _)) => lines[0].contains("({climate})"))
       else panic("no climate is shown")
+    stored = game.sluice.stored
+    flow = match game.sluice.state {
+      :open => supply
+      :shut => supply / 4 + max(stored + supply - supply / 4 - 30 * river.usual_flow, 0)
+      :flood => supply + min(2 * river.usual_flow, stored)
+    }
 
     units = game.streams().map(stream => stream.units)
-    expect units.sum() == flow and units.all(share => share > 0)
+    expect units.sum() == flow
+    expect game.sluice.state is :shut or units.all(share => share > 0)
     expect lines[22]
       == " Water {units.map(share => "{share}").join("+")} = {flow}, the river's flow"
 

@@ -4,19 +4,29 @@ import random
 import extra/tui { Frame, Style }
 import ./game { Direction, Game }
 import ./pilots { Pilot }
+import ./sluice { Lever, State }
 import ./valley { River, Rock, Valley }
 
 const columns = 23
 
 // A whole game is too slow to generate by the hundred, so the tests share this many on each river.
-pub const sample_count = 8
+pub const sample_count = 12
+
+// The samples before this one leave the sluice alone.
+pub const first_sluice_sample = 8
 
 // Plays a sample game to its end, and calls `look` before the first turn and after each one. The
-// player mostly follows the river, but now and then holds a key down for some seconds.
+// player mostly follows the river, but now and then holds a key down for some seconds. It may also
+// pull the sluice's lever at random, and then `look` is called again.
 pub fn wander(river: River, sample: Size, look: fn(Game)) {
   var game = Game.new(Valley.new(river, u32(sample))), rng = random.new(u32(sample))
   look(game)
   while game.outcome() is none {
+    if sample >= first_sluice_sample {
+      game.pull(rng.choice(Lever.all) else panic("there are two"))
+      look(game)
+    }
+
     held = if rng.chance(0.25) { rng.choice(Direction.all) } else { none }
     for _ in 0..=rng.below(60) {
       if (held else Pilot.nimble.choose(game)) is some(direction) { game.swing(direction) }
@@ -80,4 +90,19 @@ test "each river's samples have a win, a loss, and villages that hang out but ar
       game.overhang_of(village) == river.limit and game.has_passed(village) == is_safe
     }))
   }
+}
+
+test "each river's samples have every state of the sluice, a full store, and a share of 0" {
+  set_time_limit(120s)
+  river = each(River.all)
+  var states = Set<State>(), has_burst = false, has_dry_ledge = false
+  for sample in first_sluice_sample..sample_count {
+    for game in snapshots(river, sample) { states.add(game.sluice.state) }
+    wander(river, sample, game => {
+      if game.sluice.stored == 30 * river.usual_flow { has_burst = true }
+      if game.streams().any(stream => stream.units == 0) { has_dry_ledge = true }
+    })
+  }
+
+  expect states.size == 3 and has_burst and has_dry_ledge
 }
