@@ -1,10 +1,12 @@
-// The panel beside the map: the ledge under the main current, the villages, and a key to the map.
+// The panel beside the map: the ledge under the main current, the sluice, the villages, and a key
+// to the map.
 import extra/tui { Frame }
 import ./cliff { boulder_mass }
 import ./game { Game }
 import ./map
 import ./paint { Rgb, bold, ink }
 import ./section
+import ./sluice { Sluice }
 import ./valley { Rock }
 
 pub const columns = section.columns
@@ -18,9 +20,10 @@ pub fn draw(edit frame: Frame, game: Game) {
     draw_ledge(edit frame, game, section.rows)
   }
 
-  draw_progress(edit frame, game, section.rows + 4)
-  draw_villages(edit frame, game, section.rows + 5)
-  draw_key(edit frame, section.rows + 10)
+  draw_sluice(edit frame, game.sluice, section.rows + 3)
+  draw_progress(edit frame, game, section.rows + 5)
+  draw_villages(edit frame, game, section.rows + 6)
+  draw_key(edit frame, section.rows + 11)
 }
 
 fn draw_ledge(edit frame: Frame, game: Game, y: Int) {
@@ -41,6 +44,24 @@ fn draw_ledge(edit frame: Frame, game: Game, y: Int) {
   rock = game.valley.rocks[prop]
   frame.put(0, y + 2, "Cutting {rock.name}", ink(paint.spray))
   draw_gauge(edit frame, y + 2, game.cliff.rock[prop], rock.strength, paint.spray)
+}
+
+fn draw_sluice(edit frame: Frame, sluice: Sluice, y: Int) {
+  (state, color) = match sluice.state {
+    :open => ("open", paint.chalk)
+    :shut if sluice.is_nearly_full() => ("shut, and nearly full", paint.alarm)
+    :shut => ("shut", paint.spray)
+    :flood => ("in flood", paint.foam)
+  }
+
+  frame.put(0, y, "Sluice {state}", bold(color))
+  frame.put(
+    0,
+    y + 1,
+    "Store {sluice.stored.with_commas()} of {sluice.capacity().with_commas()}",
+    ink(color),
+  )
+  draw_gauge(edit frame, y + 1, sluice.stored, sluice.capacity(), color)
 }
 
 fn draw_progress(edit frame: Frame, game: Game, y: Int) {

@@ -6,7 +6,7 @@ import ./samples {
 import ./valley { River, Valley, Village }
 
 fn panel_frame(game: Game) -> Frame {
-  var frame = Frame.new((columns, 20))
+  var frame = Frame.new((columns, 21))
   draw(edit frame, game)
   frame
 }
@@ -116,7 +116,7 @@ test "a village's overhang is red at the limit, and amber before that" {
       if not status.starts_with("overhang") { continue }
 
       is_at_limit = status == "overhang {river.limit} of {river.limit}"
-      expect cells[12 + at][15] == ('o', bold(if is_at_limit { paint.alarm } else { paint.amber }))
+      expect cells[13 + at][15] == ('o', bold(if is_at_limit { paint.alarm } else { paint.amber }))
     }
   }
 }
@@ -153,9 +153,33 @@ test "the gauges show the way to the lake, and what's left of the boulder or the
   }
 }
 
+test "the panel gives the sluice's state and its store, which are red while it's about to burst" {
+  set_time_limit(120s)
+  (river, capacity) = each((River.beck, 2550), (River.water, 3900), (River.torrent, 5700))
+  for game in snapshots(river, each(0..sample_count)) {
+    (text, cells, stored) = (panel_text(game), cells_of(panel_frame(game)), game.sluice.stored)
+    is_warned = game.sluice.state is :shut and stored * 100 >= capacity * 75
+    expect text.lines()[10] == match game.sluice.state {
+      :open => "Sluice open"
+      :shut => if is_warned { "Sluice shut, and nearly full" } else { "Sluice shut" }
+      :flood => "Sluice in flood"
+    }
+
+    expect_gauge(
+      text,
+      "Store {stored.with_commas()} of {capacity.with_commas()} ",
+      stored,
+      capacity,
+    )
+    for (_, style) in [cells[10][0], cells[11][0], cells[11][21]] {
+      expect (style.color == ink(paint.alarm).color) == is_warned
+    }
+  }
+}
+
 // The tile that the key shows before this label.
 fn key_tile(game: Game, label: Str) -> map.Tile {
-  for cells in cells_of(panel_frame(game))[17..] {
+  for cells in cells_of(panel_frame(game))[18..] {
     for x in 0..cells.size - 3 {
       if cells[x + 2..].map(cell => "{cell.0}").join("").starts_with(" {label}") {
         return map.Tile { mark: "{cells[x].0}{cells[x + 1].0}", style: cells[x].1 }

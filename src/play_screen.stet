@@ -15,7 +15,8 @@ pub fn draw(edit frame: Frame, game: Game) {
   map.draw(edit picture, game)
   frame.put_frame(0, 1, picture)
 
-  var side = paint.blank_frame(panel.columns, frame.rows - 4)
+  // The panel is a row taller, since the bars under the map leave room beside them.
+  var side = paint.blank_frame(panel.columns, frame.rows - 3)
   panel.draw(edit side, game)
   frame.put_frame(map.columns + 2, 1, side)
 

@@ -30,7 +30,7 @@ test "the water on the screen is what's poured, and adds up to what the sluice l
       == " Water {units.map(share => "{share}").join("+")} = {flow}, the river's flow"
 
     // Each ledge has a bar under its column, and the main current's is the tallest.
-    bar_marks = lines[21].pad_end(map.columns).char_list()
+    bar_marks = copy lines[21].char_list()[..map.columns]
     main_bar = bar_marks[2 * column_of(game.main_ledge().block)]
     for column in 0..23 {
       has_ledge = game.ledges.any(ledge => column_of(ledge.block) == column)

@@ -31,6 +31,8 @@ pub fn Sluice.new(river: River) -> Sluice { Sluice { river } }
 
 pub fn Sluice.capacity(self) -> Size { stored_flows * @river.usual_flow }
 
+pub fn Sluice.is_nearly_full(self) -> Bool { 4 * @stored >= 3 * @capacity() }
+
 // The water that passes in the next turn, if the lake supplies this much.
 pub fn Sluice.flow(self, supply: Size) -> Int {
   claim result == match @state {

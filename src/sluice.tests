@@ -39,3 +39,8 @@ test "releasing an empty store just opens the sluice" {
   sluice.pull(:release)
   expect sluice == Sluice.new(:beck)
 }
+
+test "exactly three quarters is nearly full" {
+  expect Sluice { river: :water, state: :shut, stored: 2925 }.is_nearly_full()
+  expect not Sluice { river: :water, state: :shut, stored: 2924 }.is_nearly_full()
+}
