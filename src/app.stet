@@ -4,6 +4,7 @@ must only panic explicitly
 import cores
 import ./deal { Deal }
 import ./game { Direction, Game, Outcome }
+import ./sluice { Lever }
 import ./valley { River }
 
 // Behind the `title`, the game runs by itself as a demo. While a game is `ending`, the map stays up
@@ -59,6 +60,12 @@ pub fn App.advance_demo(edit self) {
 
 pub fn App.swing(edit self, direction: Direction) {
   if @phase is :playing { @game.swing(direction) }
+}
+
+pub fn App.pull(edit self, lever: Lever) {
+  claim if (old self).phase is not :playing { identical(self, old self) }
+
+  if @phase is :playing { @game.pull(lever) }
 }
 
 pub fn App.advance(edit self) {

@@ -16,6 +16,8 @@ const lessons: List<(Text, Text)> = [
   ("", "A block falls when it hangs out past the overhang limit."),
   ("Dodge", "It lands as a boulder, which shields the cliff for a while."),
   ("", "Swing to a clear ledge, and let the spill grind it down."),
+  ("Flood", "↑ shuts the sluice, to store the water that a boulder wastes."),
+  ("", "↓ lets it all go in a flood. A full store bursts by itself."),
   ("Steer", "Cut at one side to turn. Clay is quick, and granite is slow."),
   ("", "Reach the lake, and leave every village ⌂ standing."),
 ]
@@ -39,7 +41,7 @@ pub fn draw(edit frame: Frame, demo: Game) {
   }
 
   for at, river in River.all {
-    frame.put(4, 18 + at, " {at + 1} ", bold(paint.night, paint.spray))
+    frame.put(4, 19 + at, " {at + 1} ", bold(paint.night, paint.spray))
     frame.append("  {river.title.pad_end(18)}", bold(paint.spray))
     frame.append("{river.village_count} villages, overhang limit {river.limit}", ink(paint.slate))
   }

@@ -42,6 +42,8 @@ fn handle_events(edit app: App) {
   if app.phase is :title | :paused | :finished(_) and is_typed("qQ") { ui.quit() }
   if ui.is_pressed(:left) or is_typed("aAhH") { app.swing(:left) }
   if ui.is_pressed(:right) or is_typed("dDlL") { app.swing(:right) }
+  if ui.is_pressed(:up) or is_typed("wWkK") { app.pull(:shut) }
+  if ui.is_pressed(:down) or is_typed("sSjJ") { app.pull(:release) }
   if is_typed(" pP") { app.toggle_pause() }
 
   match app.phase {
@@ -79,8 +81,18 @@ fn draw(edit frame: Frame, app: App) {
 
 fn keys_in(phase: Phase) -> List<(Str, Str)> {
   match phase {
-    :title => [("1 2 3", "choose a river"), ("← →", "will swing the current"), ("q", "quit")]
-    :playing => [("← →", "swing the current"), ("space", "pause or quit")]
+    :title => [
+      ("1 2 3", "choose a river"),
+      ("← →", "will swing the current"),
+      ("↑ ↓", "the sluice"),
+      ("q", "quit"),
+    ]
+    :playing => [
+      ("← →", "swing the current"),
+      ("↑", "shut the sluice"),
+      ("↓", "flood"),
+      ("space", "pause or quit"),
+    ]
     :paused => [
       ("Paused.  space", "go on"),
       ("r", "restart"),

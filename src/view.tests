@@ -4,6 +4,8 @@ import ./pilots { Pilot }
 
 const left = "\x1b[D"
 const right = "\x1b[C"
+const up = "\x1b[A"
+const down = "\x1b[B"
 
 type Player { app: App, session: ui.Session }
 
@@ -81,7 +83,8 @@ test "q does nothing in a running game, and the bottom line says to pause first"
   var player = Player.new()
   before = player.look()
   expect player.press("qqQ") == before and not player.session.has_quit()
-  expect before.lines()[23] == " ← → swing the current   space pause or quit"
+  expect before.lines()[23]
+    == " ← → swing the current   ↑ shut the sluice   ↓ flood   space pause or quit"
 
   player.wait(1)
   expect player.app.game.year == 5
@@ -138,7 +141,7 @@ test "no single key but Ctrl-C quits or replaces a running game, however often i
   running.wait(3)
 
   ascii = List.filled_by(128, byte => "{Char(u8(byte))}").filter(key => key != "\x03")
-  for key in ascii + [left, right] {
+  for key in ascii + [left, right, up, down] {
     var player = Player { app: running.app, session: ui.Session.new((80, 24)) }
     for keys in [key, key, key.repeat(4)] {
       _ = player.press(keys)
@@ -209,11 +212,131 @@ test "a valley that's passed over on one river is still dealt on another" {
   expect player.press(" m1").contains("Alder Beck, valley 190 ")
 }
 
+fn Player.wait_for_year(edit self, year: Size) -> Text {
+  @wait((year - @app.game.year) / 5)
+  @look()
+}
+
+fn expect_sluice(screen: Str, state: Str, store: Str, water: Str) {
+  expect screen.contains("Sluice {state}\n") and screen.contains("Store {store} ")
+  expect screen.contains("{water}, the river's flow")
+}
+
+test "the sluice holds the river back, and then floods until it's empty" {
+  (shut, release) = each((up, down), ("w", "s"), ("W", "S"), ("k", "j"), ("K", "J"))
+  var player = Player.new()
+  expect_sluice(player.look(), "open", "0 of 2,550", "2+4+73+4+2 = 85")
+  expect_sluice(player.press(shut), "shut", "0 of 2,550", "0+1+19+1+0 = 21")
+  expect_sluice(player.wait_for_year(50), "shut", "640 of 2,550", "0+1+19+1+0 = 21")
+  expect_sluice(player.press(release), "in flood", "640 of 2,550", "6+12+219+12+6 = 255")
+
+  flooding = player.wait_for_year(55)
+  expect player.press(shut) == flooding
+  expect_sluice(player.wait_for_year(65), "in flood", "130 of 2,550", "5+10+185+10+5 = 215")
+  for year in [70, 75] {
+    expect_sluice(player.wait_for_year(year), "open", "0 of 2,550", "2+4+73+4+2 = 85")
+  }
+}
+
+test "a sluice that's left shut gives a warning, and then bursts" {
+  var player = Player.new()
+  _ = player.press("w")
+  warning = "shut, and nearly full"
+  expect_sluice(player.wait_for_year(145), "shut", "1,856 of 2,550", "= 21")
+  expect_sluice(player.wait_for_year(150), warning, "1,920 of 2,550", "= 21")
+  expect_sluice(player.wait_for_year(195), warning, "2,496 of 2,550", "0+1+29+1+0 = 31")
+  expect_sluice(player.wait_for_year(200), "in flood", "2,550 of 2,550", "= 255")
+  expect_sluice(player.wait_for_year(275), "open", "0 of 2,550", "= 85")
+}
+
+test "The Old Thunder's flood fits on the screen with all the rest" {
+  var player = Player.new()
+  expect_sluice(player.press(" m3w"), "shut", "0 of 5,700", "= 47")
+  expect player.wait_for_year(195).contains("= 67, the river's flow")
+
+  screen = player.wait_for_year(200)
+  expect_sluice(screen, "in flood", "5,700 of 5,700", "Water 14+28+486+28+14 = 570")
+  for name in ["Hazelford", "Larkrise", "Elmstead", "Otterburn"] {
+    expect screen.contains("⌂ {name.pad_end(13)}on solid rock\n")
+  }
+
+  for label in ["clay", "shale", "sandstone", "granite", "boulder", "your current"] {
+    expect screen.lines()[19..22].any(line => line.contains(" {label}"))
+  }
+
+  game = player.app.game
+  expect screen.contains("Overhang {game.cliff.overhang(game.main_ledge().block)}, limit 3\n")
+  expect screen.contains("Held up by") and screen.contains("Lake in")
+}
+
+test "the sluice's keys count in the order typed, and the current still swings" {
+  (keys, state, water) = each(
+    (up + down, "open", "2+4+73+4+2 = 85"),
+    (down + up, "shut", "0+1+19+1+0 = 21"),
+    (up + left, "shut", "1+19+1+0+0 = 21"),
+  )
+
+  var player = Player.new()
+  expect_sluice(player.press(keys), state, "0 of 2,550", water)
+}
+
+test "a flood stands still in a pause, and goes on after it, and a restart empties the store" {
+  var player = Player.new()
+  _ = player.press(up)
+  player.wait(10)
+  paused = player.press(down + " ")
+  player.wait(10)
+  expect player.look() == paused and paused.contains("Store 640 of 2,550")
+
+  _ = player.press(" ")
+  player.wait(1)
+  expect_sluice(player.press(left), "in flood", "470 of 2,550", "12+219+12+6+6 = 255")
+  expect_sluice(player.press(each(" r", " n", " m1")), "open", "0 of 2,550", "= 85")
+}
+
+test "the sluice's keys do nothing in a pause or the menu, then or later" {
+  (before, key, after, state) = each(
+    (" ", up, " ", "open"),
+    (" ", up, "r", "open"),
+    (" m", up, "1", "open"),
+    (up + " ", down, " ", "shut"),
+  )
+
+  var player = Player.new()
+  idle = player.press(before)
+  expect player.press(key) == idle
+  _ = player.press(after)
+  player.wait(2)
+  expect player.look().contains("Sluice {state}\n")
+}
+
+test "the sluice's keys do nothing once the game is over, or while the terminal is too small" {
+  var player = Player.new((79, 24))
+  _ = player.press(up)
+  player.session.resize((80, 24))
+  expect player.look().contains("Sluice open")
+
+  while player.app.phase is :playing { player.app.advance() }
+  expect player.press(up).contains("Sluice open")
+  player.wait(20)
+  expect player.press(up + "r").contains("Sluice open")
+}
+
+test "the menu teaches the sluice" {
+  var player = Player.new()
+  menu = player.press(" m")
+  expect menu.contains("↑ shuts the sluice, to store the water that a boulder wastes.\n")
+  expect menu.contains("↓ lets it all go in a flood. A full store bursts by itself.\n")
+  expect menu.lines()[23].ends_with("↑ ↓ the sluice   q quit")
+}
+
 type Step = key(Key) | wait | resize(u8, u8)
 
 table Key | bytes: Str {
   left    | "a"
   right   | "d"
+  shut    | "w"
+  release | "s"
   pause   | " "
   restart | "r"
   next    | "n"

@@ -35,6 +35,8 @@ try:
     press(b"3", b"valley 4294967295")
     press(b"aqd" * 100, b"limit 3")
     wait_for(b"Shielded by rubble")
+    press(b"w", b"nearly full")
+    press(b"s", b"in flood")
     press(b" n", b"valley 0")
 
     os.write(keyboard, b" q")

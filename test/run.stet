@@ -31,6 +31,9 @@ fn main() {
   wait_for(terminal, edit screen, "2+4+73+4+2 = 85")
   terminal.add("qqQa".bytes)
   wait_for(terminal, edit screen, "4+73+4+2+2 = 85")
+  terminal.add("\x1b[A".bytes)
+  wait_for(terminal, edit screen, "Sluice shut")
+  wait_for(terminal, edit screen, "= 21, the river's flow")
   terminal.add(" q".bytes)
 
   // Read to the end, since it can't end while the terminal's buffer is full.
