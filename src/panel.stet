@@ -1,5 +1,5 @@
-// The panel beside the map: the ledge under the main current, the sluice, the villages, and a key
-// to the map.
+// The panel beside the map: the ledge under the main current, the sluice, par, the villages, and a
+// key to the map.
 import extra/tui { Frame }
 import ./cliff { boulder_mass }
 import ./game { Game }
@@ -13,7 +13,7 @@ pub const columns = section.columns
 
 const gauge_columns = 10
 
-pub fn draw(edit frame: Frame, game: Game) {
+pub fn draw(edit frame: Frame, game: Game, par_years: Size) {
   // The last collapse of a game can take the ledge with it.
   if game.cliff.caps[game.main_ledge().block] is :standing {
     section.draw(edit frame, game)
@@ -22,7 +22,8 @@ pub fn draw(edit frame: Frame, game: Game) {
 
   draw_sluice(edit frame, game.sluice, section.rows + 3)
   draw_progress(edit frame, game, section.rows + 5)
-  draw_villages(edit frame, game, section.rows + 6)
+  frame.put(0, section.rows + 6, "Par is {par_years.with_commas()} years", ink(paint.chalk))
+  draw_villages(edit frame, game, section.rows + 7)
   draw_key(edit frame, section.rows + 11)
 }
 

@@ -7,7 +7,7 @@ import ./valley { River, Valley, Village }
 
 fn panel_frame(game: Game) -> Frame {
   var frame = Frame.new((columns, 21))
-  draw(edit frame, game)
+  draw(edit frame, game, par_years: 10_000)
   frame
 }
 
@@ -116,7 +116,7 @@ test "a village's overhang is red at the limit, and amber before that" {
       if not status.starts_with("overhang") { continue }
 
       is_at_limit = status == "overhang {river.limit} of {river.limit}"
-      expect cells[13 + at][15] == ('o', bold(if is_at_limit { paint.alarm } else { paint.amber }))
+      expect cells[14 + at][15] == ('o', bold(if is_at_limit { paint.alarm } else { paint.amber }))
     }
   }
 }

@@ -8,7 +8,7 @@ import ./panel
 
 const bars = ["▁▁", "▂▂", "▃▃", "▄▄", "▅▅", "▆▆", "▇▇", "██"]
 
-pub fn draw(edit frame: Frame, game: Game) {
+pub fn draw(edit frame: Frame, game: Game, par_years: Size) {
   draw_heading(edit frame, game)
 
   var picture = Frame.new((map.columns, frame.rows - 4))
@@ -17,7 +17,7 @@ pub fn draw(edit frame: Frame, game: Game) {
 
   // The panel is a row taller, since the bars under the map leave room beside them.
   var side = paint.blank_frame(panel.columns, frame.rows - 3)
-  panel.draw(edit side, game)
+  panel.draw(edit side, game, par_years)
   frame.put_frame(map.columns + 2, 1, side)
 
   draw_water(edit frame, game, frame.rows - 3)

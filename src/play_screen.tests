@@ -11,7 +11,7 @@ test "the water on the screen is what's poured, and adds up to what the sluice l
 
   for game in snapshots(river, each(0..sample_count)) {
     var frame = Frame.new((80, 24))
-    draw(edit frame, game)
+    draw(edit frame, game, par_years: 10_000)
     text = frame.text()
     lines = text.lines()
     (_, supply) = flows.first_where(((climate, _)) => lines[0].contains("({climate})"))

@@ -69,7 +69,7 @@ fn draw(edit frame: Frame, app: App) {
   var page = paint.blank_frame(page_columns, frame.rows)
   match app.phase {
     :title => title_screen.draw(edit page, app.game)
-    :playing | :paused | :ending(_) => play_screen.draw(edit page, app.game)
+    :playing | :paused | :ending(_) => play_screen.draw(edit page, app.game, app.deal.par_years)
     :finished(outcome) => finish_screen.draw(edit page, app.game, outcome, app.deal)
   }
 

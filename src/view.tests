@@ -267,6 +267,7 @@ test "The Old Thunder's flood fits on the screen with all the rest" {
   game = player.app.game
   expect screen.contains("Overhang {game.cliff.overhang(game.main_ledge().block)}, limit 3\n")
   expect screen.contains("Held up by") and screen.contains("Lake in")
+  expect screen.contains("Par is 13,720 years\n")
 }
 
 test "the sluice's keys count in the order typed, and the current still swings" {
@@ -328,6 +329,19 @@ test "the menu teaches the sluice" {
   expect menu.contains("↑ shuts the sluice, to store the water that a boulder wastes.\n")
   expect menu.contains("↓ lets it all go in a flood. A full store bursts by itself.\n")
   expect menu.lines()[23].ends_with("↑ ↓ the sluice   q quit")
+}
+
+test "par is shown from year 0 to the last collapse, and in a pause" {
+  set_time_limit(120s)
+  var player = Player.new()
+  expect player.press(" ").contains("Par is 7,400 years\n")
+  _ = player.press(" ")
+  while player.app.phase is :playing {
+    expect player.look().contains("Par is 7,400 years\n")
+    player.wait(1)
+  }
+
+  expect player.look().contains("Par is 7,400 years\n") and player.app.game.year == 2225
 }
 
 type Step = key(Key) | wait | resize(u8, u8)
