@@ -48,6 +48,8 @@
   The main current takes what rounding leaves over. A share of 0 is shown, and does nothing.
 - Water wears one prop at a time: the nearest, and of those the weakest. A tie goes to the one furthest
   downstream, and then to the left. What's left of a stream when its prop gives way is lost.
+- The water's sum is always shown whole. Where a flood on a very wide lip leaves no room for the words
+  around it, those are left out.
 - A boulder loses the water that lands on it, up to 3 units a turn, or 6 in every turn of a flood, including
   the last. One that the lip leaves behind stays in the gorge.
 - The first age is mild. A wet age supplies 130% of the river's usual flow, and a dry one 80%.

@@ -35,20 +35,27 @@ fn draw_heading(edit frame: Frame, game: Game) {
 // Draws a bar under each ledge's column, and then the same units as a sum.
 fn draw_water(edit frame: Frame, game: Game, y: Int) {
   streams = game.streams()
-  frame.put(1, y + 1, "Water ", ink(paint.slate))
-  for at, stream in streams {
-    if at > 0 { frame.append("+", ink(paint.slate)) }
-    frame.append(
-      "{stream.units}",
-      if at == game.main { bold(paint.foam) } else { ink(paint.spray) },
-    )
-  }
-
-  frame.append(" = {game.flow()}, the river's flow", ink(paint.slate))
-
   for at, stream in streams {
     bar = bars[(stream.units * (bars.size - 1)).ceil_div(game.flow())]
     color = if at == game.main { paint.foam } else { paint.spray }
     frame.put(column_of(stream.ledge) * map.tile_columns, y, bar, ink(color))
   }
+
+  draw_sum(edit frame, streams.map(stream => stream.units), game.main, game.flow(), y + 1)
+}
+
+// A flood along a very wide lip can fill the line, and then the words give way to the numbers.
+fn draw_sum(edit frame: Frame, shares: [Size], main: Size, flow: Size, y: Int) {
+  (label, total, caption) = ("Water ", " = {flow}", ", the river's flow")
+  terms = shares.map(share => "{share}")
+  room = frame.columns - 1 - terms.join("+").size - total.size
+
+  frame.put(1, y, if label.size <= room { label } else { "" }, ink(paint.slate))
+  for at, term in terms {
+    if at > 0 { frame.append("+", ink(paint.slate)) }
+    frame.append(term, if at == main { bold(paint.foam) } else { ink(paint.spray) })
+  }
+
+  frame.append(total, ink(paint.slate))
+  if label.size + caption.size <= room { frame.append(caption, ink(paint.slate)) }
 }

@@ -1,3 +1,4 @@
+import ./lip { Ledge }
 import ./samples { sample_count, snapshots }
 import ./valley { River }
 
@@ -38,6 +39,22 @@ test "the water on the screen is what's poured, and adds up to what the sluice l
     }
 
     expect bar_marks.count(bar => bar >= main_bar) == 2
+  }
+}
+
+test "the sum is whole on a lip of any width, and keeps its words wherever they fit" {
+  // These are the largest flows with no flood, and then The Old Thunder's floods.
+  (flow, count) = (each(110, 169, 247, 532, 570, 627), each(1..=23))
+  ledges = List.filled_by(count, at => Ledge { block: at + 23, pool: at })
+  for main in 0..count {
+    shares = lip.divide(flow, ledges, main).map(stream => stream.units)
+    var frame = Frame.new((80, 1))
+    draw_sum(edit frame, shares, main, flow, 0)
+
+    sum = "{shares.map(share => "{share}").join("+")} = {flow}"
+    forms = [" Water {sum}, the river's flow", " Water {sum}", " {sum}"]
+    expect forms.first_where(form => form.size <= 80) == frame.text().trim_end()
+    expect flow > 247 or frame.text().trim_end() == forms[0]
   }
 }
 
