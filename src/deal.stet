@@ -7,20 +7,31 @@ import ./valley { River, Valley }
 
 pub type Deal {
   pub readonly valley: Valley,
-  // How long it takes without dodging any rubble.
+  // How long it takes without dodging any rubble, or touching the sluice.
   pub readonly par_years: Size,
-  // How long it takes with dodging, if the nimble pilot managed that more quickly and safely.
+  // The quicker win of the two pilots that dodge, if it beats par.
   pub readonly expert_years: Size?,
 }
   // The valley can be won, in the time that's shown as par.
   claim wins_in(:steady, @valley, @par_years)
   // It doesn't win itself.
   claim Pilot.idle.play(Game.new(@valley)).outcome() is some(:lost_village(_))
-  claim if @expert_years is some(years) { years < @par_years and wins_in(:nimble, @valley, years) }
+  claim if @expert_years is some(years) {
+    years < @par_years and (wins_in(:thrifty, @valley, years) or wins_in(:nimble, @valley, years))
+  }
+
+  // The sluice never makes the expert slower, or takes its time away.
+  claim is_as_quick_as(:nimble, @valley, @expert_years else @par_years)
+  claim is_as_quick_as(:thrifty, @valley, @expert_years else @par_years)
 
 spec fn wins_in(pilot: Pilot, valley: Valley, years: Int) -> Bool {
   played = pilot.play(Game.new(valley))
   played.outcome() is some(:reached_lake) and played.year == years
+}
+
+spec fn is_as_quick_as(pilot: Pilot, valley: Valley, years: Int) -> Bool {
+  played = pilot.play(Game.new(valley))
+  played.outcome() is not some(:reached_lake) or years <= played.year
 }
 
 // Deals the first valley from this number on that a pilot can win, and that doesn't win itself.
@@ -38,13 +49,13 @@ fn try_out(take valley: Valley) -> Deal? {
   if years_to_win(:idle, valley) is not none { return none }
 
   par_years = try years_to_win(:steady, valley)
-  expert_years = if years_to_win(:nimble, valley) is some(years) and years < par_years {
-    years
-  } else {
-    none
-  }
 
-  Deal { valley, par_years, expert_years }
+  // In some valleys the floods cost time, or a village, and the expert does better without them.
+  var best_years = par_years
+  if years_to_win(:thrifty, valley) is some(years) { best_years = min(best_years, years) }
+  if years_to_win(:nimble, valley) is some(years) { best_years = min(best_years, years) }
+
+  Deal { valley, par_years, expert_years: if best_years < par_years { best_years } else { none } }
 }
 
 fn years_to_win(pilot: Pilot, valley: Valley) -> Size? {

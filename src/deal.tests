@@ -20,3 +20,20 @@ test "a valley that wins itself isn't dealt" {
   expect years_to_win(:idle, easy) is not none and years_to_win(:steady, easy) is not none
   expect try_out(easy) is none
 }
+
+test "the sluice leaves par as it was, and makes the expert quicker" {
+  set_time_limit(120s)
+  (river, par, without_sluice) =
+    each((River.beck, 7400, 6755), (River.water, 10_745, 9205), (River.torrent, 13_720, 11_710))
+
+  dealt = Deal.new(river, 1)
+  expect dealt.par_years == par and years_to_win(:nimble, dealt.valley) == without_sluice
+  expect dealt.expert_years is some(years) and years < without_sluice
+}
+
+test "the expert keeps its old time in a valley where the sluice doesn't help" {
+  set_time_limit(120s)
+  dealt = Deal.new(:torrent, 4)
+  expect years_to_win(:thrifty, dealt.valley) is some(years) and years > 11_335
+  expect dealt.expert_years == 11_335
+}

@@ -68,13 +68,13 @@ test "a loss names the village that fell, when that isn't the first" {
 
 test "a win is measured against par and the expert" {
   dealt = Deal.new(:beck, 1)
-  expert = dealt.expert_years else panic("the nimble pilot wins this valley")
+  expert = dealt.expert_years else panic("the expert wins this valley")
   expect praise(expert, dealt) == "A river of legend!"
   expect praise(each(expert + 5, dealt.par_years), dealt) == "A swift river!"
   expect praise(dealt.par_years + 5, dealt) == "A patient river."
 
   text = finish_text(Pilot.steady.play(Game.new(dealt.valley)))
-  expect text.contains("A swift river! Par is 7,400 years, and an expert takes 6,755 years.")
+  expect text.contains("A swift river! Par is 7,400 years, and an expert takes 5,730 years.")
 }
 
 fn standing_text(years: Size, dealt: Deal) -> Text {
@@ -85,17 +85,17 @@ fn standing_text(years: Size, dealt: Deal) -> Text {
 
 test "par and the expert's time are in years, so that a near miss shows" {
   (years, words) =
-    each((6755, "A river of legend!"), (7400, "A swift river!"), (7405, "A patient river."))
+    each((5730, "A river of legend!"), (7400, "A swift river!"), (7405, "A patient river."))
 
   expect standing_text(years, Deal.new(:beck, 1))
-    == "{words} Par is 7,400 years, and an expert takes 6,755 years."
+    == "{words} Par is 7,400 years, and an expert takes 5,730 years."
 }
 
 test "par is given alone where there's no expert's time" {
   set_time_limit(120s)
-  lines = finish_text(Pilot.steady.play(Game.new(Valley.new(:torrent, 9)))).lines()
-  expect lines[1] == " The waterfall reached the lake in 13.5 ages (13,570 years)."
-  expect lines[20] == " A swift river! Par is 13,570 years."
+  lines = finish_text(Pilot.steady.play(Game.new(Valley.new(:torrent, 242)))).lines()
+  expect lines[1] == " The waterfall reached the lake in 13.5 ages (13,550 years)."
+  expect lines[20] == " A swift river! Par is 13,550 years."
 }
 
 // Reads the number of years that follows these words, if they're on the screen.
@@ -118,7 +118,8 @@ test "the praise agrees with the years on the finish" {
   (river, sample) = (each(River.all), each(0..sample_count))
   dealt = Deal.new(river, u32(sample))
   start = Game.new(dealt.valley)
-  for game in [Pilot.steady.play(start), Pilot.nimble.play(start), finished_sample(river, sample)] {
+  piloted = [Pilot.steady, Pilot.nimble, Pilot.thrifty].map(pilot => pilot.play(start))
+  for game in piloted + [finished_sample(river, sample)] {
     if game.outcome() is not some(:reached_lake) { continue }
 
     text = finish_text(game)

@@ -5,12 +5,36 @@ must only panic explicitly
 import ./game { Direction, Game }
 import ./grid { column_of, row_of }
 import ./lip { Ledge }
+import ./sluice { Lever }
 
 // `steady` presses on up the middle of the river. `nimble` is the same, but dodges boulders.
-pub type Pilot = idle | steady | nimble
+// `thrifty` works the sluice, so it loses less to a boulder, and won't go as far to dodge one.
+pub table Pilot | rubble_cost: F64 {
+  idle          | 0.0
+  steady        | 0.0
+  nimble        | 3.0
+  thrifty       | 1.5
+}
+
+pub type Key = swing(Direction) | pull(Lever)
 
 const turns_between_keys = 3
 const rows_of_foresight = 3
+
+pub fn Pilot.next_key(self, game: Game) -> Key? {
+  if self is :thrifty and choose_lever(game) is some(lever) { return :pull(lever) }
+  :swing(try @choose(game))
+}
+
+// Stores the water while the main current is on a boulder, and lets it go once that's clear.
+fn choose_lever(game: Game) -> Lever? {
+  is_shielded = game.cliff.caps[game.main_ledge().pool] is :boulder(_)
+  match game.sluice.state {
+    :open => if is_shielded { :shut } else { none }
+    :shut => if is_shielded { none } else { :release }
+    :flood => none
+  }
+}
 
 pub fn Pilot.choose(self, game: Game) -> Direction? {
   claim never panics
@@ -28,7 +52,7 @@ pub fn Pilot.choose(self, game: Game) -> Direction? {
 fn Pilot.cost_of(self, ledge: Ledge, game: Game, goal: F64) -> F64 {
   column = column_of(ledge.block)
   off_course = max((F64(column) - goal).abs() - 1.0, 0.0)
-  rubble = if self is :nimble and game.cliff.caps[ledge.pool] is :boulder(_) { 3.0 } else { 0.0 }
+  rubble = if game.cliff.caps[ledge.pool] is :boulder(_) { @rubble_cost } else { 0.0 }
   swing = F64((column - column_of(game.main_ledge().block)).abs())
   2.0 * off_course + rubble + 0.1 * swing - F64(row_of(ledge.block))
 }
@@ -37,10 +61,16 @@ pub fn Pilot.play(self, take start: Game) -> Game {
   claim result.outcome() is not none
   claim identical(result.valley, start.valley)
   claim if self is :idle { Game.swing never called }
+  claim if self is not :thrifty { Game.pull never called }
 
   var played = start
   while played.outcome() is none {
-    if @choose(played) is some(direction) { played.swing(direction) }
+    match @next_key(played) {
+      some(:swing(direction)) => played.swing(direction)
+      some(:pull(lever)) => played.pull(lever)
+      none => {}
+    }
+
     for _ in 0..turns_between_keys { played.advance() }
   }
 

@@ -181,6 +181,28 @@ test "keys pressed at a person's pace win a dealt valley in par time" {
   expect player.look().contains("Every village stands.")
 }
 
+test "one key in three turns, with the sluice's among them, wins in the expert's time" {
+  set_time_limit(120s)
+  var player = Player.new(), floods = 0
+  while player.app.phase is :playing {
+    key = Pilot.thrifty.next_key(player.app.game)
+    if key is some(:pull(:release)) { floods += 1 }
+    _ = player.press(match key {
+      some(:swing(:left)) => left
+      some(:swing(:right)) => right
+      some(:pull(:shut)) => up
+      some(:pull(:release)) => down
+      none => ""
+    })
+
+    player.wait(3)
+  }
+
+  expect floods > 0 and player.app.deal.expert_years == player.app.game.year
+  player.wait(20)
+  expect player.look().contains("A river of legend!")
+}
+
 test "a game can only be abandoned from a pause" {
   var player = Player.new()
   player.wait(3)
