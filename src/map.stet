@@ -5,6 +5,7 @@ import ./game { Game, years_per_turn }
 import ./grid { Spot, column_of, row_of, spot_at, width }
 import ./lip
 import ./paint { Rgb, Rubble, bold, ink, speckle }
+import ./sluice { State }
 import ./valley { Rock }
 
 // Two characters side by side are about square.
@@ -19,6 +20,20 @@ const dust_years = 4 * years_per_turn
 const bend_rows = 9
 
 pub data Tile { mark: Text, style: Style }
+
+// How the river looks. The `glare` is how white the main current is, and `ripples` and `waves` are
+// how much of the river and the gorge has a mark. All three are percentages.
+table Water | current: Str | streak: Str | glare: Int | ripple: Str | ripples: Int | waves: Int {
+  thin      | "╎ "         | "┊ "        | 10         | "~ "        | 4            | 10
+  usual     | "││"         | "╎╎"        | 45         | "~ "        | 22           | 40
+  fierce    | "║║"         | "┃┃"        | 70         | "≈≈"        | 65           | 90
+}
+
+table water_of(state: State) -> Water {
+  :shut  => :thin
+  :open  => :usual
+  :flood => :fierce
+}
 
 pub const main_ledge_tile = Tile { mark: "▼▼", style: bold(paint.lake_blue, paint.foam) }
 
@@ -106,7 +121,10 @@ fn is_left_dry(game: Game, spot: Spot) -> Bool {
 // The rock shows through the water and the grass.
 fn surface_color(game: Game, spot: Spot) -> Rgb {
   rock = game.valley.rocks[spot]
-  if is_under_current(game, spot) { return riverbed_color(rock).toward(paint.spray, 45) }
+  if is_under_current(game, spot) {
+    return riverbed_color(rock).toward(paint.spray, water_of(game.sluice.state).glare)
+  }
+
   if game.valley.is_riverbed(spot) {
     return if is_left_dry(game, spot) {
       paint.dry_bed.toward(paint.rock_color(rock), 20)
@@ -130,9 +148,10 @@ pub fn riverbed_tile(rock: Rock) -> Tile {
 fn surface_tile(game: Game, spot: Spot) -> Tile {
   (column, row) = (column_of(spot), row_of(spot))
   (rock, ground) = (game.valley.rocks[spot], surface_color(game, spot))
+  water = water_of(game.sluice.state)
   if is_under_current(game, spot) and rock is :clay | :shale {
     return Tile {
-      mark: if (row + turn_of(game)) % 3 == 0 { "╎╎" } else { "││" },
+      mark: if (row + turn_of(game)) % 3 == 0 { water.streak } else { water.current },
       style: ink(paint.foam, ground),
     }
   }
@@ -142,8 +161,9 @@ fn surface_tile(game: Game, spot: Spot) -> Tile {
       return Tile { mark: "::", style: ink(ground.toward(paint.night, 25), ground) }
     }
 
-    if rock is :shale and speckle(column, row + turn_of(game) / 3) < 22 {
-      return Tile { mark: "~ ", style: ink(paint.spray, ground) }
+    if rock is :shale and speckle(column, row + turn_of(game) / 3) < water.ripples {
+      color = if water is :fierce { paint.foam } else { paint.spray }
+      return Tile { mark: water.ripple, style: ink(color, ground) }
     }
 
     return Tile { mark: paint.rock_mark(rock), style: ink(paint.rock_color(rock), ground) }
@@ -184,20 +204,38 @@ pub fn boulder_tile(rubble: Rubble) -> Tile {
 
 fn gorge_tile(game: Game, spot: Spot) -> Tile {
   (column, row, turn) = (column_of(spot), row_of(spot), turn_of(game))
-  if spot == game.main_ledge().pool {
+  water = water_of(game.sluice.state)
+  if spot == game.main_ledge().pool { return splash_tile(water, turn) }
+
+  // Each pool that only gets the spill looks one step calmer.
+  if water is not :thin and game.ledges.any(ledge => ledge.pool == spot) {
+    return splash_tile(if water is :fierce { :usual } else { :thin }, turn)
+  }
+
+  is_wave = speckle(column, row + turn / 2) < water.waves
+  if water is :fierce {
     return Tile {
-      mark: if turn % 2 == 0 { "*°" } else { "°*" },
-      style: bold(paint.foam, paint.gorge_dark.toward(paint.spray, 35)),
+      mark: if is_wave { "≈≈" } else { "°°" },
+      style: ink(paint.foam, paint.gorge_dark),
     }
   }
 
-  if game.ledges.any(ledge => ledge.pool == spot) {
-    return Tile {
+  Tile { mark: if is_wave { "≈ " } else { "  " }, style: ink(paint.river_blue, paint.gorge_dark) }
+}
+
+fn splash_tile(water: Water, turn: Int) -> Tile {
+  match water {
+    :thin => Tile {
       mark: if turn % 4 < 2 { "° " } else { " °" },
       style: ink(paint.spray, paint.gorge_dark),
     }
+    :usual => Tile {
+      mark: if turn % 2 == 0 { "*°" } else { "°*" },
+      style: bold(paint.foam, paint.gorge_dark.toward(paint.spray, 35)),
+    }
+    :fierce => Tile {
+      mark: if turn % 2 == 0 { "*#" } else { "#*" },
+      style: bold(paint.foam, paint.gorge_dark.toward(paint.spray, 70)),
+    }
   }
-
-  mark = if speckle(column, row + turn / 2) < 40 { "≈ " } else { "  " }
-  Tile { mark, style: ink(paint.river_blue, paint.gorge_dark) }
 }

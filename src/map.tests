@@ -137,13 +137,22 @@ test "the map shows a bed of clay, a bed of sandstone and a pillar of granite" {
   expect marks.get(spot_at(9, 11)) == "▓▓"
 }
 
+fn is_current(game: Game, mark: Str) -> Bool {
+  match game.sluice.state {
+    :shut => mark is "╎ " | "┊ "
+    :open => mark is "││" | "╎╎"
+    :flood => mark is "║║" | "┃┃"
+  }
+}
+
 // A block that has only its surface to show has its rock's mark, or one of four kinds of cover.
 fn expect_true_surface(game: Game, spot: Spot, tile: Tile) {
   (rock, is_riverbed) = (game.valley.rocks[spot], game.valley.is_riverbed(spot))
   match tile.mark {
-    "││" | "╎╎" => expect rock is :clay | :shale and is_under_current(game, spot)
+    mark if is_current(game, mark) => expect rock is :clay | :shale and is_under_current(game, spot)
     "::" => expect is_riverbed and game.ledges.all(ledge => ledge.block / 23 > spot / 23)
-    "~ " => expect is_riverbed and rock is :shale
+    "~ " => expect is_riverbed and rock is :shale and game.sluice.state is not :flood
+    "≈≈" => expect is_riverbed and rock is :shale and game.sluice.state is :flood
     "♣ " => expect not is_riverbed and rock is not :clay
     else => {
       expect tile.mark == plain_rock_mark(rock)
@@ -163,7 +172,7 @@ test "the map shows the rock that's really there, and hides little of it" {
     for spot, tile in surfaces { expect_true_surface(game, spot, tile) }
 
     // The current covers one block in a row. Ripples and trees are scattered.
-    current = surfaces.filter((_, tile) => tile.mark is "││" | "╎╎")
+    current = surfaces.filter((_, tile) => is_current(game, tile.mark))
     expect Set.of(current.map((spot, _) => spot / 23)).size == current.size
     expect surfaces.count((_, tile) => tile.mark is "~ " | "♣ ") * 4 < surfaces.size
   }
@@ -179,6 +188,26 @@ test "the rock tints whatever covers it, so no two rocks have the same ground co
         expect rock_under.get_or_insert(tile.style.background, rock) == rock
       }
     }
+  }
+}
+
+test "on the map a trickle is thin and calm, and a flood is white water" {
+  open = Game.new(Valley.new(each(River.all), 1))
+  var trickle = copy open
+  trickle.pull(:shut)
+  var flood = copy trickle
+  flood.advance()
+  flood.pull(:release)
+
+  var fewer_waves = -1
+  for (game, splash) in [(trickle, "° "), (open, "*°"), (flood, "#*")] {
+    marks = marks_on_map(game)
+    expect marks.get(game.main_ledge().pool) == splash
+    expect marks.count((_, mark) => is_current(game, mark)) >= 3
+
+    waves = marks.count((_, mark) => mark is "~ " | "≈ " | "≈≈")
+    expect waves > 2 * fewer_waves
+    fewer_waves = waves
   }
 }
 

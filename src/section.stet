@@ -3,6 +3,7 @@ import extra/tui { Frame }
 import ./game { Game, years_per_turn }
 import ./grid { Spot, row_of, steps_between }
 import ./paint { bold, ink, speckle }
+import ./sluice { State }
 import ./valley { Rock }
 
 pub const columns = 31
@@ -12,10 +13,23 @@ const block_columns = 4
 
 // The cap ends at this column.
 const edge = 10
-const fall_columns = 3
 
 const cap_row = 1
 const floor_row = rows - 1
+
+// How the water looks. `streak` and `thread` are the fall's marks, and `spray` is the percentage of
+// the hollow that it fills, in the higher of its two rows.
+table Fall | columns: Int | crest: Str | streak: Str | thread: Str | spray: Int | splash: Int {
+  thin     | 1            | "▁"        | "│"         | "╎"         | 6          | 3
+  usual    | 3            | "▄"        | "║"         | "│"         | 25         | 5
+  fierce   | 6            | "▇"        | "▒"         | "║"         | 50         | 10
+}
+
+table fall_of(state: State) -> Fall {
+  :shut  => :thin
+  :open  => :usual
+  :flood => :fierce
+}
 
 pub fn draw(edit frame: Frame, game: Game) {
   ledge = game.main_ledge()
@@ -23,19 +37,20 @@ pub fn draw(edit frame: Frame, game: Game) {
   face = edge + overhang * block_columns + worn_columns(game, ledge.block, overhang)
   draw_cap(edit frame, overhang, game.cliff.limit)
   draw_layers(edit frame, game, face)
-  draw_water(edit frame, game.year / years_per_turn)
+  fall = fall_of(game.sluice.state)
+  draw_water(edit frame, fall, game.year / years_per_turn)
 
   if game.cliff.caps[ledge.pool] is :boulder(mass) {
     rubble = paint.rubble_of(mass)
     for at, mark in rubble.top.char_list() {
       x = edge - 4 + at
-      ground = if edge - fall_columns <= x < edge { paint.spray } else { paint.night }
+      ground = if edge - fall.columns <= x < edge { paint.spray } else { paint.night }
       frame.put(x, floor_row - 1, "{mark}", ink(paint.cap_gray, ground))
     }
 
     frame.put(edge - 4, floor_row, rubble.base, ink(paint.cap_gray, paint.lake_blue))
   } else {
-    draw_splash(edit frame, face, game.year / years_per_turn)
+    draw_splash(edit frame, fall, face, game.year / years_per_turn)
   }
 }
 
@@ -87,36 +102,41 @@ table layer_mark(rock: Rock) -> Str {
   :granite   => "▓"
 }
 
-fn draw_water(edit frame: Frame, turn: Int) {
-  for x in edge - 2..columns {
-    frame.put(x, 0, "▄", ink(if (x + turn) % 5 == 0 { paint.foam } else { paint.spray }))
+fn draw_water(edit frame: Frame, fall: Fall, turn: Int) {
+  for x in edge - max(fall.columns - 1, 1)..columns {
+    frame.put(x, 0, fall.crest, ink(if (x + turn) % 5 == 0 { paint.foam } else { paint.spray }))
   }
 
   for y in cap_row..floor_row {
-    for x in edge - fall_columns..edge {
+    for x in edge - fall.columns..edge {
       is_streak = speckle(x, y - turn) < 45
+      ground = paint.river_blue.toward(paint.spray, if is_streak { 80 } else { 40 })
       frame.put(
         x,
         y,
-        if is_streak { "║" } else { "│" },
-        ink(paint.foam, paint.river_blue.toward(paint.spray, if is_streak { 80 } else { 40 })),
+        if is_streak { fall.streak } else { fall.thread },
+        if fall is :thin { ink(paint.spray) } else { ink(paint.foam, ground) },
       )
     }
   }
 }
 
 // With no boulder in the way, the spray reaches the soft rock.
-fn draw_splash(edit frame: Frame, face: Int, turn: Int) {
+fn draw_splash(edit frame: Frame, fall: Fall, face: Int, turn: Int) {
   for y in floor_row - 2..floor_row {
     for x in edge..face {
-      if speckle(x - turn, y) < 25 * (y - floor_row + 3) { frame.put(x, y, "°", ink(paint.foam)) }
+      if speckle(x - turn, y) < fall.spray * (y - floor_row + 3) {
+        frame.put(x, y, "°", ink(paint.foam))
+      }
     }
   }
 
-  frame.put(
-    edge - 4,
-    floor_row,
-    if turn % 2 == 0 { "*°*°*" } else { "°*°*°" },
-    bold(paint.foam, paint.river_blue),
-  )
+  for at in 0..fall.splash {
+    frame.put(
+      edge - (fall.columns + fall.splash) / 2 + at,
+      floor_row,
+      if (turn + at) % 2 == 0 { "*" } else { "°" },
+      bold(paint.foam, paint.river_blue),
+    )
+  }
 }

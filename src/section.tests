@@ -30,10 +30,35 @@ test "in every turn there's a boulder if the main current lands on one, and othe
       expect foot == plain_boulder(mass)
       expect not text.contains("°") and not text.contains("*")
     } else {
-      expect foot[1].contains("*°*°")
+      expect foot[1].contains(if game.sluice.state is :shut { "*°" } else { "*°*°" })
       expect not text.contains("█") and not foot[0].contains("▄")
     }
   })
+}
+
+test "from the side a trickle is thin, and a flood is wide, deep and full of spray" {
+  set_time_limit(120s)
+  for game in snapshots(each(River.all), each(0..sample_count)) {
+    ledge = game.main_ledge()
+    if game.cliff.caps[ledge.block] is not :standing { continue }
+
+    (crest, fall_width, splash_width) = match game.sluice.state {
+      :shut => ("▁", 1, 3)
+      :open => ("▄", 3, 5)
+      :flood => ("▇", 6, 10)
+    }
+
+    text = side_frame(game).text()
+    lines = text.lines()
+    expect lines[0].ends_with(crest.repeat(22))
+    for line in lines[1..5] {
+      expect line.char_list()[..10].count(mark => mark != ' ') == fall_width
+    }
+
+    if game.cliff.caps[ledge.pool] is not :boulder(_) {
+      expect lines[6].count("*") + lines[6].count("°") == splash_width
+    }
+  }
 }
 
 test "the layers are rocks that hold the ledge up" {
