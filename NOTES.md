@@ -56,7 +56,8 @@
 - A village that falls in the same turn as the lake is reached is still a loss.
 - A village is "safe for good" once each of its homes has a prop that the water can no longer reach.
 - Where the map draws a rock's mark on a standing block, it's the mark of the rock at that spot. The key
-  gives each rock its own mark. On the banks the four rocks are easy to tell apart, and none looks like river.
+  gives each rock its own mark, and shows it as it is on the banks and then in the river. On the banks the
+  four rocks are easy to tell apart, and none looks like river.
 - A hanging block's digit is amber exactly when it's at the limit. Ledges and homes keep their own colors.
 - The side view shows a boulder exactly when the main current lands on one.
 - A home that's also a ledge is drawn as `⌂▼` or `⌂▾`, without its digit. The panel has the village's worst

@@ -118,7 +118,7 @@ fn is_left_dry(game: Game, spot: Spot) -> Bool {
   game.ledges.all(ledge => row_of(spot) < row_of(ledge.block))
 }
 
-// The rock shows through the water and the grass.
+// The rock shows through the water, and colors the banks.
 fn surface_color(game: Game, spot: Spot) -> Rgb {
   rock = game.valley.rocks[spot]
   if is_under_current(game, spot) {
@@ -133,9 +133,7 @@ fn surface_color(game: Game, spot: Spot) -> Rgb {
     }
   }
 
-  paint.grass
-    .toward(paint.rock_color(rock), 25)
-    .toward(paint.night, speckle(column_of(spot), row_of(spot)) / 12)
+  paint.bank_color(rock)
 }
 
 fn riverbed_color(rock: Rock) -> Rgb { paint.river_blue.toward(paint.rock_color(rock), 28) }
@@ -143,6 +141,11 @@ fn riverbed_color(rock: Rock) -> Rgb { paint.river_blue.toward(paint.rock_color(
 // How this rock looks in the river, as the key to the map shows it.
 pub fn riverbed_tile(rock: Rock) -> Tile {
   Tile { mark: paint.rock_mark(rock), style: ink(paint.rock_color(rock), riverbed_color(rock)) }
+}
+
+// How this rock looks on the banks, which the key shows too.
+pub fn bank_tile(rock: Rock) -> Tile {
+  Tile { mark: paint.rock_mark(rock), style: ink(paint.rock_color(rock), paint.bank_color(rock)) }
 }
 
 fn surface_tile(game: Game, spot: Spot) -> Tile {
@@ -169,11 +172,11 @@ fn surface_tile(game: Game, spot: Spot) -> Tile {
     return Tile { mark: paint.rock_mark(rock), style: ink(paint.rock_color(rock), ground) }
   }
 
-  if rock is not :clay and speckle(row, column) < 12 {
+  if rock is :shale and speckle(row, column) < 12 {
     return Tile { mark: "♣ ", style: ink(paint.grass.toward(paint.night, 65), ground) }
   }
 
-  Tile { mark: paint.rock_mark(rock), style: ink(ground.toward(paint.night, 22), ground) }
+  Tile { mark: paint.rock_mark(rock), style: ink(paint.rock_color(rock), ground) }
 }
 
 fn is_under_current(game: Game, spot: Spot) -> Bool {

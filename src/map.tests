@@ -1,5 +1,7 @@
 import ./pilots { Pilot }
-import ./samples { cells_of, plain_overhang, plain_rock_mark, sample_count, snapshots, wander }
+import ./samples {
+  cells_of, color_distance, plain_overhang, plain_rock_mark, sample_count, snapshots, wander,
+}
 import ./valley { River, Valley }
 
 // Reads the map back, as the tile that it shows for each spot that's in view.
@@ -153,12 +155,14 @@ fn expect_true_surface(game: Game, spot: Spot, tile: Tile) {
     "::" => expect is_riverbed and game.ledges.all(ledge => ledge.block / 23 > spot / 23)
     "~ " => expect is_riverbed and rock is :shale and game.sluice.state is not :flood
     "≈≈" => expect is_riverbed and rock is :shale and game.sluice.state is :flood
-    "♣ " => expect not is_riverbed and rock is not :clay
+    "♣ " => expect not is_riverbed and rock is :shale
     else => {
       expect tile.mark == plain_rock_mark(rock)
 
-      // In the open river it has the key's colors too.
-      if is_riverbed and not is_under_current(game, spot) { expect tile == riverbed_tile(rock) }
+      // Away from the current it has the key's colors too.
+      if not is_under_current(game, spot) {
+        expect tile == if is_riverbed { riverbed_tile(rock) } else { bank_tile(rock) }
+      }
     }
   }
 }
@@ -209,6 +213,25 @@ test "on the map a trickle is thin and calm, and a flood is white water" {
     expect waves > 2 * fewer_waves
     fewer_waves = waves
   }
+}
+
+// The color of a rock's tile from a distance, where its mark blends with the ground.
+fn seen_color(tile: Tile) -> Rgb {
+  (:rgb(red, green, blue), :rgb(r, g, b)) =
+    (tile.style.background, tile.style.color) else panic("the map is in true color")
+  cover = if tile.mark == "▓▓" { 75 } else if tile.mark == "░░" { 25 } else { 0 }
+  Rgb { red, green, blue }.toward(Rgb { red: r, green: g, blue: b }, cover)
+}
+
+test "on the banks each rock is far in color from the others, and only the river is blue" {
+  rock = each(Rock.all)
+  for other in Rock.all.filter(other => other != rock) {
+    expect color_distance(seen_color(bank_tile(rock)), seen_color(bank_tile(other))) >= 65
+  }
+
+  (bank, river) = (seen_color(bank_tile(rock)), seen_color(riverbed_tile(rock)))
+  expect bank.blue < max(bank.red, bank.green) and river.blue > max(river.red, river.green)
+  expect bank_tile(rock).style.color == riverbed_tile(rock).style.color
 }
 
 const amber = ink(paint.amber).color

@@ -32,6 +32,14 @@ pub table rock_color(rock: Rock) -> Rgb {
   :granite   => rgb(0x382c40)
 }
 
+// The ground on the banks. None has more blue than green, so that it can't be taken for water.
+pub table bank_color(rock: Rock) -> Rgb {
+  :clay      => rgb(0xa89858)
+  :shale     => rgb(0x548048)
+  :sandstone => rgb(0x8c4c28)
+  :granite   => rgb(0x907868)
+}
+
 // The denser the mark, the harder the rock.
 pub table rock_mark(rock: Rock) -> Str {
   :clay      => "··"

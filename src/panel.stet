@@ -92,12 +92,18 @@ fn draw_villages(edit frame: Frame, game: Game, top: Int) {
   }
 }
 
+// Each rock is shown twice: as it looks on the banks, and then in the river.
 fn draw_key(edit frame: Frame, top: Int) {
-  var entries = Rock.all.map(rock => (map.riverbed_tile(rock), "{rock.name}"))
-  entries.push((map.boulder_tile(:whole), "boulder"))
-  entries.push((map.main_ledge_tile, "your current"))
-  for at, (tile, label) in entries {
-    frame.put(at % 2 * 15, top + at / 2, tile.mark, tile.style)
+  var entries = List<(List<map.Tile>, Text)>()
+  for rock in Rock.all {
+    entries.push(([map.bank_tile(rock), map.riverbed_tile(rock)], rock.name))
+  }
+
+  entries.push(([map.boulder_tile(:whole)], "boulder"))
+  entries.push(([map.main_ledge_tile], "your current"))
+  for at, (tiles, label) in entries {
+    frame.put(at % 2 * 16, top + at / 2, "", ink(paint.slate))
+    for tile in tiles { frame.append(tile.mark, tile.style) }
     frame.append(" {label}", ink(paint.slate))
   }
 }

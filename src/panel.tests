@@ -177,11 +177,11 @@ test "the panel gives the sluice's state and its store, which are red while it's
   }
 }
 
-// The tile that the key shows before this label.
-fn key_tile(game: Game, label: Str) -> map.Tile {
+// The tile that the key shows this many places before this label.
+fn key_tile(game: Game, label: Str, places: Size = 1) -> map.Tile {
   for cells in cells_of(panel_frame(game))[18..] {
-    for x in 0..cells.size - 3 {
-      if cells[x + 2..].map(cell => "{cell.0}").join("").starts_with(" {label}") {
+    for x in 0..cells.size - 2 * places - 1 {
+      if cells[x + 2 * places..].map(cell => "{cell.0}").join("").starts_with(" {label}") {
         return map.Tile { mark: "{cells[x].0}{cells[x + 1].0}", style: cells[x].1 }
       }
     }
@@ -190,11 +190,12 @@ fn key_tile(game: Game, label: Str) -> map.Tile {
   panic("the key has no {label}")
 }
 
-test "the key gives each rock its own mark, in the colors that it has in the river" {
+test "the key gives each rock its own mark, in the colors that it has on the banks and in the river" {
   game = Game.new(Valley.new(each(River.all), 1))
   tiles = Rock.all.map(rock => key_tile(game, rock.name))
   expect tiles.map(tile => tile.mark) == Rock.all.map(rock => "{plain_rock_mark(rock)}")
   expect tiles == Rock.all.map(rock => map.riverbed_tile(rock))
+  expect Rock.all.all(rock => key_tile(game, rock.name, places: 2) == map.bank_tile(rock))
   expect tiles.all(tile => tiles.count(other => other.style == tile.style) == 1)
   expect key_tile(game, "boulder").mark == "()" and key_tile(game, "your current").mark == "▼▼"
 }

@@ -3,6 +3,7 @@
 import random
 import extra/tui { Frame, Style }
 import ./game { Direction, Game }
+import ./paint { Rgb }
 import ./pilots { Pilot }
 import ./sluice { Lever, State }
 import ./valley { River, Rock, Valley }
@@ -70,6 +71,12 @@ pub table plain_rock_mark(rock: Rock) -> Str {
   :shale     => "  "
   :sandstone => "░░"
   :granite   => "▓▓"
+}
+
+pub fn color_distance(a: Rgb, b: Rgb) -> Int {
+  [Int(a.red) - b.red, Int(a.green) - b.green, Int(a.blue) - b.blue]
+    .sum(step => step * step)
+    .isqrt()
 }
 
 // The character and the style in each cell, by row. A row may stop at its last mark.
