@@ -14,8 +14,12 @@ const lake_columns = 6
 const picture_rows = width.ceil_div(2)
 const picture_top = 4
 
-const age_colors =
-  [0xfff0b0, 0xffc060, 0xff8850, 0xf06088, 0xc078f0, 0x70d8ff].map(hex => paint.rgb(u32(hex)))
+// No two are alike, and neighbors are far apart. They start again after the last.
+const age_colors = [
+  0xfff0b0, 0xffb030, 0xf06088, 0xc078f0, 0x70d8ff, 0x58d858, 0x6070ff, 0xe0a0a0, 0xd030b0,
+  0xffd0ff, 0x10c0b0, 0xd0ff20, 0x908090, 0x20ffd0, 0xff20ff, 0x10a000, 0xb0d0a0, 0xb030ff,
+  0x40a0e0, 0xb09010,
+].map(hex => paint.rgb(u32(hex)))
 
 pub fn draw(edit frame: Frame, game: Game, outcome: Outcome, dealt: Deal) {
   draw_verdict(edit frame, game, outcome)

@@ -1,5 +1,5 @@
 import ./pilots { Pilot }
-import ./samples { cells_of, sample_count, snapshots }
+import ./samples { cells_of, color_distance, sample_count, snapshots }
 import ./valley { River, Valley }
 
 fn finish_frame(game: Game) -> Frame {
@@ -164,7 +164,7 @@ fn plain_color(game: Game, spot: Spot) -> Rgb? {
   if game.cliff.caps[spot] is :standing { return none }
 
   year = game.falls.first_where(fall => fall.block == spot)?.year else 0
-  age_colors[year / 1000 % 6]
+  age_colors[year / 1000 % 20]
 }
 
 test "the picture is the gorge that was carved, in the colors of its ages" {
@@ -208,7 +208,15 @@ test "each age's number has its color, and is under the furthest row that fell i
     x = ("{line} ".find_bytes(" {label} ") else panic("it's in the line")) + 1
     rows = game.falls.filter(fall => fall.year / 1000 == age).map(fall => fall.block / 23)
     expect rows.max() == (x - 1) * game.valley.rows() / 72
-    expect cells_of(frame)[16][x].1 == bold(age_colors[age % 6])
+    expect cells_of(frame)[16][x].1 == bold(age_colors[age % 20])
+  }
+}
+
+test "the first 20 ages have a color each, and neighbors are far apart" {
+  age = each(0..20)
+  expect color_distance(age_color(age), age_color(age + 1)) >= 110
+  for earlier in 0..age {
+    expect color_distance(age_color(age), age_color(earlier)) >= 60
   }
 }
 
