@@ -7,7 +7,7 @@ import ./cliff {
 }
 import ./grid { Spot, column_of, distance, row_of, width }
 import ./lip { Ledge, is_lip, is_uncut_beyond }
-import ./sluice { Lever, Sluice }
+import ./sluice { Lever, Sluice, State, state_after_pull, state_after_turn }
 import ./valley { Valley, Village }
 
 pub const years_per_turn = 5
@@ -15,7 +15,7 @@ pub const years_per_age = 1000
 
 // A boulder loses no more than this in one turn, however much water lands on it. That's why the
 // main current is wasted on rubble.
-table max_grinding(state: sluice.State) -> Size {
+table max_grinding(state: State) -> Size {
   :open or :shut => 3
   :flood         => 6
 }
@@ -97,7 +97,11 @@ pub fn Game.age(self) -> Size { @year / years_per_age }
 pub fn Game.supply(self) -> Size { @valley.supply_in(@age()) }
 
 // The river's flow is what passes the sluice.
-pub fn Game.flow(self) -> Size { @sluice.flow(@supply()) }
+pub fn Game.flow(self) -> Size {
+  claim result == @sluice.flow(@valley.supply_in(@year / 1000))
+
+  @sluice.flow(@supply())
+}
 
 pub fn Game.streams(self) -> List<Stream> {
   claim result.sum(stream => stream.units) == @flow()
@@ -202,6 +206,7 @@ pub fn Game.swing(edit self, direction: Direction) {
 pub fn Game.pull(edit self, lever: Lever) {
   claim identical(self, Game { ..old self, sluice: @sluice })
   claim @sluice.stored == old @sluice.stored
+  claim @sluice.state == state_after_pull(old @sluice, lever)
 
   @sluice.pull(lever)
 }
@@ -251,6 +256,10 @@ pub fn Game.advance(edit self) {
   claim if (old self).outcome() is none {
     streams.sum(stream => stream.units) + @sluice.stored
       == @valley.supply_in(old @year / 1000) + old @sluice.stored
+  }
+
+  claim if (old self).outcome() is none {
+    @sluice.state == state_after_turn(old @sluice, @sluice.stored)
   }
 
   // Water that lands on a boulder is lost to the cliff.

@@ -63,6 +63,15 @@ pub fn Pilot.play(self, take start: Game) -> Game {
   claim if self is :idle { Game.swing never called }
   claim if self is not :thrifty { Game.pull never called }
 
+  // The sluice's keys count toward the one key in three turns.
+  claim before Game.swing(_, _) {
+    3 * (Game.swing.calls.size + Game.pull.calls.size) <= Game.advance.calls.size
+  }
+
+  claim before Game.pull(_, _) {
+    3 * (Game.swing.calls.size + Game.pull.calls.size) <= Game.advance.calls.size
+  }
+
   var played = start
   while played.outcome() is none {
     match @next_key(played) {

@@ -52,13 +52,7 @@ pub fn Sluice.flow(self, supply: Size) -> Int {
 pub fn Sluice.pass(edit self, supply: Size) {
   claim @river == old @river
   claim @stored + (old self).flow(supply) == old @stored + supply
-
-  // It bursts when it's full, and a flood lasts until it's empty.
-  claim @state == match old @state {
-    :open => :open
-    :shut => if @stored == 30 * @river.usual_flow { :flood } else { :shut }
-    :flood => if @stored == 0 { :open } else { :flood }
-  }
+  claim @state == state_after_turn(old self, @stored)
 
   capacity = @capacity()
   @stored += supply - @flow(supply)
@@ -71,16 +65,29 @@ pub fn Sluice.pass(edit self, supply: Size) {
 
 pub fn Sluice.pull(edit self, lever: Lever) {
   claim @river == old @river and @stored == old @stored
-  claim @state == match (old @state, lever) {
-    (:open, :shut) => :shut
-    (:shut, :release) => if @stored > 0 { :flood } else { :open }
-    else => old @state
-  }
+  claim @state == state_after_pull(old self, lever)
 
   match lever {
     :shut => if @state is :open { @state = :shut }
     :release => if @state is :shut {
       @state = if @stored == 0 { :open } else { :flood }
     }
+  }
+}
+
+// It bursts when it's full, and a flood lasts until it's empty.
+pub spec fn state_after_turn(before: Sluice, stored: Int) -> State {
+  match before.state {
+    :open => :open
+    :shut => if stored == 30 * before.river.usual_flow { :flood } else { :shut }
+    :flood => if stored == 0 { :open } else { :flood }
+  }
+}
+
+pub spec fn state_after_pull(before: Sluice, lever: Lever) -> State {
+  match (before.state, lever) {
+    (:open, :shut) => :shut
+    (:shut, :release) => if before.stored > 0 { :flood } else { :open }
+    else => before.state
   }
 }
