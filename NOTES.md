@@ -38,8 +38,8 @@
 - `↑`, `w` or `k` shuts an open sluice. `↓`, `s` or `j` turns a shut one into a flood, or just opens it if
   nothing is stored. Capitals work too. In any other state, or when no game is running, they do nothing and
   aren't remembered. A key counts from the next turn, and the water on the screen changes at once.
-- While a game is shown, so are par, the sluice's state and its store. They warn by color exactly while a
-  shut sluice is three quarters full or more. A trickle looks thin and a flood fierce, on the map and from
+- While a game is shown, so are par, the sluice's state and its store. The last two are red exactly while
+  a shut sluice is three quarters full or more. A trickle looks thin and a flood fierce, on the map and from
   the side.
 - The lip has at most one ledge in a column: the head of the gorge, and the side walls next to it. A
   ledge dries up once its pool is more than two rows behind the head, and if the main current was on it,
@@ -70,7 +70,8 @@
   that beats par. No pilot presses more than one key in three turns.
 - The finish of a win gives par and the expert's time in exact years, with commas, and the player's own time
   in both ages and years.
-- On the finish, each of the first 20 ages has its own color, and neighbors are easy to tell apart.
+- On the finish, each of the first 20 ages has its own color, and neighbors are easy to tell apart. The
+  colors start again at age 21.
 - A win is "a river of legend" if it's no slower than the expert's time, or else "swift" if it's no slower
   than par, or else "patient".
 - Time stands still while the terminal is smaller than 80 by 24.
