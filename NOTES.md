@@ -1,5 +1,10 @@
 # Notes
 
+## Open questions
+- Should par ever be later than the ice? The ticket keeps every par, so in about 3 valleys in 100 on The
+  Old Thunder, such as 34, and a few on Heron Water, such as 664, a player who only keeps to par loses. They
+  are dealt as before, since they can be won in time, and any win there is at least "swift".
+
 ## Rules that must always hold
 1. A cap block falls only when it hangs out further than the overhang limit on the screen, and then
    it always does.
@@ -8,13 +13,15 @@
    sluice.
 4. Water that lands on a boulder doesn't wear the cliff, and only water grinds a boulder down.
 5. I win only by reaching the lake with every village standing.
-6. Every valley that I'm dealt can be won, and none wins itself.
+6. Every valley that I'm dealt can be won before the ice ends it, and none wins itself.
 7. A village that's shown as "safe for good" never falls.
 8. Apart from Ctrl-C, no single key quits or replaces a game that's running, however often I press it.
 9. The praise on the finish always agrees with the years that are shown there.
 10. The sluice neither makes nor loses water. All that the lake has supplied in a game has gone over the
     lip or is in the store, which is never below empty or above full.
 11. Whatever I do with the sluice, the game never stalls, and rule 7 still holds.
+12. No game goes on past the ice's year that's on the screen.
+13. The ice never ends a game before that year, and never takes away a win.
 
 ## Other rules
 - Rock to the side holds a ledge up. A block's overhang is the number of steps, along and across the
@@ -22,8 +29,15 @@
 - A block that has lost its support falls even where it doesn't touch the gorge, and any fall in the last
   row reaches the lake.
 - One fallen village loses the game at once.
+- The ice comes back in year 10,000 on Alder Beck, 12,500 on Heron Water and 14,500 on The Old Thunder, and
+  a game that's still running then is lost. The turn that brings that year counts in full: reaching the lake
+  in it wins, and a village that falls in it is what the game is lost by. After that nothing moves.
+- A loss to the ice is like any other: the map stays up for two seconds, with `The ice has come back!`, and
+  the finish gives the time, the distance to the lake, the gorge and the tally, and no praise.
+- While a game is shown, the heading gives the ice's year. It's red from 1,000 years before then. The menu
+  gives each river's year, and says that the lake must be reached in time.
 - An age is 1,000 years, which take 20 seconds.
-- `q` and `Q` do nothing while a game is running, or in the two seconds that show its last collapse. They
+- `q` and `Q` do nothing while a game is running, or in the two seconds that show how it ended. They
   quit at once from the menu, a pause, the finish, and the message that the terminal is too small. Ctrl-C
   quits from anywhere. While a game runs, the bottom line offers `space pause or quit`.
 - Keys that arrive together count in the order typed.
@@ -68,6 +82,10 @@
 - Par is the time of a pilot that doesn't dodge rubble, and never touches the sluice. The expert dodges,
   and plays once with the sluice and once without. Its time is that of its quicker win, and is shown only if
   that beats par. No pilot presses more than one key in three turns.
+- Par and the expert's time are measured with no ice, so they can be later than it. A valley passes the
+  trial only if some pilot also wins it with the ice. Where par's and the expert's can't, as on The Old
+  Thunder 1134, a more wary one tries, whose time isn't shown. If that fails too, rule 6 comes first, and
+  the valley is passed over.
 - The finish of a win gives par and the expert's time in exact years, with commas, and the player's own time
   in both ages and years.
 - On the finish, each of the first 20 ages has its own color, and neighbors are easy to tell apart. The
