@@ -8,7 +8,7 @@ import ./sluice { Lever }
 import ./valley { River }
 
 // Behind the `title`, the game runs by itself as a demo. While a game is `ending`, the map stays up
-// so that the player can see the last collapse.
+// so that the player can see the last collapse, or where the ice stopped it.
 pub type Phase = title | playing | paused | ending(Outcome) | finished(Outcome)
 
 pub type App {

@@ -15,7 +15,7 @@ pub type Deal {
   // The valley can be won, in the time that's shown as par.
   claim wins_in(:steady, @valley, @par_years)
   // It doesn't win itself.
-  claim Pilot.idle.play(Game.new(@valley)).outcome() is some(:lost_village(_))
+  claim Pilot.idle.play(Game.new(@valley, has_ice: false)).outcome() is some(:lost_village(_))
   claim if @expert_years is some(years) {
     years < @par_years and (wins_in(:thrifty, @valley, years) or wins_in(:nimble, @valley, years))
   }
@@ -25,12 +25,12 @@ pub type Deal {
   claim is_as_quick_as(:thrifty, @valley, @expert_years else @par_years)
 
 spec fn wins_in(pilot: Pilot, valley: Valley, years: Int) -> Bool {
-  played = pilot.play(Game.new(valley))
+  played = pilot.play(Game.new(valley, has_ice: false))
   played.outcome() is some(:reached_lake) and played.year == years
 }
 
 spec fn is_as_quick_as(pilot: Pilot, valley: Valley, years: Int) -> Bool {
-  played = pilot.play(Game.new(valley))
+  played = pilot.play(Game.new(valley, has_ice: false))
   played.outcome() is not some(:reached_lake) or years <= played.year
 }
 
@@ -58,7 +58,8 @@ fn try_out(take valley: Valley) -> Deal? {
   Deal { valley, par_years, expert_years: if best_years < par_years { best_years } else { none } }
 }
 
+// The ice is left out, so that it changes neither par nor the expert's time.
 fn years_to_win(pilot: Pilot, valley: Valley) -> Size? {
-  played = pilot.play(Game.new(valley))
+  played = pilot.play(Game.new(valley, has_ice: false))
   if played.outcome() is some(:reached_lake) { played.year } else { none }
 }

@@ -23,12 +23,24 @@ test "a valley that wins itself isn't dealt" {
 
 test "the sluice leaves par as it was, and makes the expert quicker" {
   set_time_limit(120s)
-  (river, par, without_sluice) =
-    each((River.beck, 7400, 6755), (River.water, 10_745, 9205), (River.torrent, 13_720, 11_710))
+  (river, par, without_sluice, expert) = each(
+    (River.beck, 7400, 6755, 5730),
+    (River.water, 10_745, 9205, 8080),
+    (River.torrent, 13_720, 11_710, 11_215),
+  )
 
   dealt = Deal.new(river, 1)
   expect dealt.par_years == par and years_to_win(:nimble, dealt.valley) == without_sluice
-  expect dealt.expert_years is some(years) and years < without_sluice
+  expect dealt.expert_years == expert and expert < without_sluice
+}
+
+test "a valley whose par is later than the ice is dealt with the times that it had" {
+  set_time_limit(120s)
+  (river, number, par, expert) =
+    each((River.water, u32(664), 12_550, 9195), (River.torrent, u32(34), 14_770, 11_935))
+
+  dealt = Deal.new(river, number)
+  expect dealt.valley.number == number and dealt.par_years == par and dealt.expert_years == expert
 }
 
 test "the expert keeps its old time in a valley where the sluice doesn't help" {

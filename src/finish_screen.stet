@@ -77,19 +77,24 @@ fn draw_verdict(edit frame: Frame, game: Game, outcome: Outcome) {
     }
     :lost_village(index) => {
       name = game.valley.villages[index].name
-      frame.put(1, 1, "{name} fell into the gorge after {time}.", bold(paint.alarm))
-      frame.put(
-        1,
-        2,
-        "The lake was {game.rows_to_lake().with_noun("block", "blocks")} away.",
-        ink(paint.thatch),
-      )
+      draw_loss(edit frame, game, "{name} fell into the gorge after {time}.")
     }
+    :lost_to_ice => draw_loss(edit frame, game, "The ice came back after {time}.")
   }
 
   frame.append(
     " This was {game.valley.river.title}, valley {game.valley.number}.",
     ink(paint.slate),
+  )
+}
+
+fn draw_loss(edit frame: Frame, game: Game, cause: Str) {
+  frame.put(1, 1, cause, bold(paint.alarm))
+  frame.put(
+    1,
+    2,
+    "The lake was {game.rows_to_lake().with_noun("block", "blocks")} away.",
+    ink(paint.thatch),
   )
 }
 

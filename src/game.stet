@@ -23,7 +23,7 @@ table max_grinding(state: State) -> Size {
 pub type Direction = left | right
 
 // A village is given by its index in the valley.
-pub type Outcome = reached_lake | lost_village(Size)
+pub type Outcome = reached_lake | lost_village(Size) | lost_to_ice
 
 pub data Fall { block: Spot, year: Size }
 
@@ -40,6 +40,8 @@ pub type Game {
   // The index of the ledge that the main current pours over.
   pub readonly main: Size,
   pub readonly sluice: Sluice,
+  // Only the pilots play without it, to time a valley however long that takes.
+  pub readonly has_ice: Bool,
 }
   claim @main < @ledges.size <= width
   claim @cliff.caps.size == @valley.channels.size * width
@@ -75,7 +77,7 @@ pub spec fn is_safe(cliff: Cliff, block: Int) -> Bool {
     }
 }
 
-pub fn Game.new(take valley: Valley) -> Game {
+pub fn Game.new(take valley: Valley, has_ice: Bool = true) -> Game {
   claim identical(result.valley, valley) and result.year == 0 and result.falls.is_empty()
   claim all_stand(valley.villages, result.cliff) and not is_breached(result.cliff)
   claim result.sluice.state is :open and result.sluice.stored == 0
@@ -88,6 +90,7 @@ pub fn Game.new(take valley: Valley) -> Game {
     cliff: uncut,
     main: nearest_ledge(ledges, width / 2),
     ledges,
+    has_ice,
   }
 }
 
@@ -136,7 +139,7 @@ pub fn Game.tally(self) -> Tally {
 }
 
 // Returns none while the game is going on. A village that falls as the lake is reached is still
-// lost.
+// lost. The turn that brings the ice counts in full, so the ice only ends a game that would go on.
 pub fn Game.outcome(self) -> Outcome? {
   claim (result is some(:lost_village(_))) == not all_stand(@valley.villages, @cliff)
   claim (result is some(:reached_lake))
@@ -149,7 +152,8 @@ pub fn Game.outcome(self) -> Outcome? {
     return :lost_village(index)
   }
 
-  if @rows_to_lake() == 0 { :reached_lake } else { none }
+  if @rows_to_lake() == 0 { return :reached_lake }
+  if @has_ice and @year >= @valley.river.ice_year { :lost_to_ice } else { none }
 }
 
 spec fn all_stand(villages: [Village], cliff: Cliff) -> Bool {

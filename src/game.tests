@@ -229,7 +229,9 @@ test "all that the lake has supplied in a whole game has gone over the lip, or i
 
 test "a game ends even if the sluice is shut whenever it can be" {
   set_time_limit(120s)
-  var game = new_game(each(River.all), 1)
+
+  // The ice would end it anyway.
+  var game = Game.new(Valley.new(each(River.all), 1), has_ice: false)
   releases = each(false, true)
   while game.outcome() is none {
     expect game.year < 10_000
@@ -237,4 +239,27 @@ test "a game ends even if the sluice is shut whenever it can be" {
     game.pull(:shut)
     game.advance()
   }
+}
+
+test "the ice stops a game in its river's year, and until then changes nothing" {
+  set_time_limit(120s)
+  (river, number, direction, ice_year) = each(
+    (River.beck, u32(3), Direction.left, 10_000),
+    (River.water, u32(1), Direction.right, 12_500),
+    (River.torrent, u32(1), Direction.right, 14_500),
+  )
+
+  var game = new_game(river, number), endless = Game.new(game.valley, has_ice: false)
+  while endless.year < ice_year {
+    expect game.outcome() is none
+    game.swing(direction)
+    game.advance()
+    endless.swing(direction)
+    endless.advance()
+    expect game == Game { ..endless, has_ice: true }
+  }
+
+  expect game.outcome() == :lost_to_ice and endless.outcome() is none
+  game.advance()
+  expect game == Game { ..endless, has_ice: true }
 }

@@ -8,10 +8,11 @@ import ./cliff { Cliff, Limit, has_gorge, is_breached }
 import ./grid { Spot, column_of, max_row, row_of, spot_at, width }
 
 // A larger overhang limit means more rock to clear for each block, and a wider gorge.
-pub table River | title: Str        | limit: Limit | usual_flow: Size | village_count: Size {
-  beck          | "Alder Beck"      | 1            | 85               | 2
-  water         | "Heron Water"     | 2            | 130              | 3
-  torrent       | "The Old Thunder" | 3            | 190              | 4
+pub table River | title: Str | limit: Limit | usual_flow: Size | village_count: Size
+    | ice_year: Size {
+  beck    | "Alder Beck"      | 1 | 85  | 2 | 10_000
+  water   | "Heron Water"     | 2 | 130 | 3 | 12_500
+  torrent | "The Old Thunder" | 3 | 190 | 4 | 14_500
 }
 
 // The layers under the cap. Strength is the water that it takes to wear one spot away.

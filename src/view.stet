@@ -102,6 +102,7 @@ fn keys_in(phase: Phase) -> List<(Str, Str)> {
     ]
     :ending(:reached_lake) => [("The lake breaks through!", "")]
     :ending(:lost_village(_)) => [("A village has fallen!", "")]
+    :ending(:lost_to_ice) => [("The ice has come back!", "")]
     :finished(_) => [("r", "try again"), ("n", "next valley"), ("m", "menu"), ("q", "quit")]
   }
 }

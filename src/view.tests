@@ -366,6 +366,114 @@ test "par is shown from year 0 to the last collapse, and in a pause" {
   expect player.look().contains("Par is 7,400 years\n") and player.app.game.year == 2225
 }
 
+fn Player.in_valley(river: River, number: u32) -> Player {
+  var player = Player { app: App.new(number), session: ui.Session.new((80, 24)) }
+  player.app.start(river)
+  _ = player.look()
+  player
+}
+
+// Presses the key once in every year that's shown before this one.
+fn Player.hold_until(edit self, key: Str, year: Size) {
+  while @app.game.year < year {
+    expect @app.phase is :playing
+    _ = @press(key)
+    @wait(1)
+  }
+}
+
+// Checks that nothing changes for the two seconds of this banner, and returns the finish.
+fn Player.sit_through(edit self, banner: Str) -> Text {
+  last_map = @look()
+  expect last_map.lines()[23] == " {banner}"
+  for _ in 0..20 {
+    expect @press("qQrnm " + left + right + up + down) == last_map and not @session.has_quit()
+    @wait(1)
+  }
+
+  @look()
+}
+
+test "holding one key loses to the ice, and r starts again" {
+  set_time_limit(120s)
+  var player = Player.in_valley(:beck, 3)
+  player.hold_until(left, 10_000)
+
+  finish = player.sit_through("The ice has come back!")
+  expect finish.lines()[1] == " The ice came back after 10.0 ages (10,000 years)."
+  expect finish.lines()[2] == " The lake was 11 blocks away. This was Alder Beck, valley 3."
+  expect finish.contains("85 blocks fell: 76 ground to gravel, and 9 still lying in the gorge.")
+  expect finish.contains("█") and not finish.contains("X")
+  expect not finish.contains("river") and not finish.contains("Par is")
+  expect finish.lines()[23] == " r try again   n next valley   m menu   q quit"
+
+  expect player.press("r").contains("year 0") and player.app.phase is :playing
+}
+
+test "the ice leaves the water in a shut sluice" {
+  set_time_limit(120s)
+  var player = Player.in_valley(:beck, 3)
+  player.hold_until(left, 9900)
+  _ = player.press(up)
+  player.hold_until(left, 10_000)
+
+  screen = player.look()
+  expect screen.contains("Sluice shut\n") and screen.contains("Store 1,020 of")
+  expect screen.contains("Lake in 12 blocks") and player.press(down) == screen
+  expect player.sit_through("The ice has come back!").contains("The lake was 12 blocks away.")
+}
+
+test "the ice comes later on the longer rivers" {
+  set_time_limit(120s)
+  (river, year, time, blocks) = each(
+    (River.water, 12_500, "12.5 ages (12,500 years)", 4),
+    (River.torrent, 14_500, "14.5 ages (14,500 years)", 9),
+  )
+
+  var player = Player.in_valley(river, 1)
+  player.hold_until(right, year)
+  finish = player.sit_through("The ice has come back!")
+  expect finish.contains("The ice came back after {time}.")
+  expect finish.contains("The lake was {blocks} blocks away.")
+}
+
+fn play_close_finish(shut_year: Size) -> Player {
+  var player = Player.new()
+  player.hold_until(left, 1000)
+  _ = player.wait_for_year(shut_year)
+  _ = player.press(up)
+  _ = player.wait_for_year(10_000)
+  player
+}
+
+test "reaching the lake in the ice's year is a win" {
+  set_time_limit(120s)
+  var player = play_close_finish(shut_year: 5250)
+  finish = player.sit_through("The lake breaks through!")
+  expect finish.contains("The waterfall reached the lake in 10.0 ages (10,000 years).")
+  expect finish.contains("A patient river.") and not finish.contains("ice")
+}
+
+test "being one block short in the ice's year is a loss" {
+  set_time_limit(120s)
+  var player = play_close_finish(shut_year: 4950)
+  finish = player.sit_through("The ice has come back!")
+  expect finish.contains("The ice came back") and finish.contains("The lake was 1 block away.")
+}
+
+test "a village that falls in the ice's year is what the game is lost by" {
+  set_time_limit(120s)
+  var player = Player.in_valley(:beck, 6)
+  player.hold_until(right, 6500)
+  player.hold_until(left, 8100)
+  _ = player.press(up)
+  player.hold_until(left, 10_000)
+
+  finish = player.sit_through("A village has fallen!")
+  expect finish.contains("Cold Harbor fell into the gorge after 10.0 ages (10,000 years).")
+  expect not finish.contains("ice")
+}
+
 type Step = key(Key) | wait | resize(u8, u8)
 
 table Key | bytes: Str {
