@@ -5,14 +5,21 @@ import ./game { Game }
 import ./pilots { Pilot }
 import ./valley { River, Valley }
 
+// The pilots that try to beat the ice, with the likeliest first.
+const racers: List<Pilot> = [:thrifty, :nimble, :steady, :wary]
+
 pub type Deal {
   pub readonly valley: Valley,
   // How long it takes without dodging any rubble, or touching the sluice.
   pub readonly par_years: Size,
-  // The quicker win of the two pilots that dodge, if it beats par.
+  // The quicker win of `nimble` and `thrifty`, if it beats par.
   pub readonly expert_years: Size?,
 }
-  // The valley can be won, in the time that's shown as par.
+  // The valley can be won as it's played, with the ice.
+  claim any pilot in racers {
+    pilot.play(Game.new(@valley)).outcome() is some(:reached_lake)
+  }
+  // With no ice, it can be won in the time that's shown as par.
   claim wins_in(:steady, @valley, @par_years)
   // It doesn't win itself.
   claim Pilot.idle.play(Game.new(@valley, has_ice: false)).outcome() is some(:lost_village(_))
@@ -34,7 +41,8 @@ spec fn is_as_quick_as(pilot: Pilot, valley: Valley, years: Int) -> Bool {
   played.outcome() is not some(:reached_lake) or years <= played.year
 }
 
-// Deals the first valley from this number on that a pilot can win, and that doesn't win itself.
+// Deals the first valley from this number on that a pilot can win in time, and that doesn't win
+// itself.
 pub fn Deal.new(river: River, first_number: u32) -> Deal {
   claim result.valley.river == river
 
@@ -49,6 +57,7 @@ fn try_out(take valley: Valley) -> Deal? {
   if years_to_win(:idle, valley) is not none { return none }
 
   par_years = try years_to_win(:steady, valley)
+  if not racers.any(pilot => beats_ice(pilot, valley)) { return none }
 
   // In some valleys the floods cost time, or a village, and the expert does better without them.
   var best_years = par_years
@@ -56,6 +65,10 @@ fn try_out(take valley: Valley) -> Deal? {
   if years_to_win(:nimble, valley) is some(years) { best_years = min(best_years, years) }
 
   Deal { valley, par_years, expert_years: if best_years < par_years { best_years } else { none } }
+}
+
+fn beats_ice(pilot: Pilot, valley: Valley) -> Bool {
+  pilot.play(Game.new(valley)).outcome() is some(:reached_lake)
 }
 
 // The ice is left out, so that it changes neither par nor the expert's time.

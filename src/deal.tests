@@ -1,4 +1,4 @@
-import ./valley { with_remote_villages }
+import ./valley { with_hard_rock, with_remote_villages }
 
 test "most valleys are dealt as they are, and take a few minutes" {
   set_time_limit(120s)
@@ -41,6 +41,22 @@ test "a valley whose par is later than the ice is dealt with the times that it h
 
   dealt = Deal.new(river, number)
   expect dealt.valley.number == number and dealt.par_years == par and dealt.expert_years == expert
+}
+
+test "a valley that only the wary pilot wins in time is dealt with the times that it had" {
+  set_time_limit(120s)
+  (number, par) = each((u32(1134), 14_840), (u32(1389), 14_520))
+  dealt = Deal.new(:torrent, number)
+  expect dealt.valley.number == number and dealt.par_years == par and dealt.expert_years is none
+  expect Pilot.all.filter(pilot => beats_ice(pilot, dealt.valley)) == [Pilot.wary]
+}
+
+test "a valley that no pilot wins before the ice isn't dealt" {
+  set_time_limit(120s)
+  slow = with_hard_rock(Valley.new(:water, 1))
+  expect years_to_win(:idle, slow) is none and years_to_win(:steady, slow) is not none
+  expect Pilot.all.filter_map(pilot => years_to_win(pilot, slow)).all(years => years > 12_500)
+  expect try_out(slow) is none
 }
 
 test "the expert keeps its old time in a valley where the sluice doesn't help" {

@@ -9,11 +9,13 @@ import ./sluice { Lever }
 
 // `steady` presses on up the middle of the river. `nimble` is the same, but dodges boulders.
 // `thrifty` works the sluice, so it loses less to a boulder, and won't go as far to dodge one.
+// `wary` dodges no further than that, but has no sluice. It's slower, and seldom hits a village.
 pub table Pilot | rubble_cost: F64 {
   idle          | 0.0
   steady        | 0.0
   nimble        | 3.0
   thrifty       | 1.5
+  wary          | 1.5
 }
 
 pub type Key = swing(Direction) | pull(Lever)

@@ -4,6 +4,14 @@ pub fn with_remote_villages(valley: Valley) -> Valley {
   Valley { ..valley, villages: valley.villages.map(village => Village { ..village, homes }) }
 }
 
+// Nor is one known that's too slow for every pilot, so this makes one, by hardening the shale.
+pub fn with_hard_rock(valley: Valley) -> Valley {
+  Valley {
+    ..valley,
+    rocks: valley.rocks.map(rock => if rock is :shale { Rock.granite } else { rock }),
+  }
+}
+
 test "a number always gives the same valley, and the next gives another" (
   river: River,
   number: u16,
