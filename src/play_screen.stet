@@ -8,6 +8,12 @@ import ./panel
 
 const bars = ["▁▁", "▂▂", "▃▃", "▄▄", "▅▅", "▆▆", "▇▇", "██"]
 
+const ice_warning_years = 1000
+
+// The age starts clear of the longest valley's name, and the ice's year ends with the panel.
+const age_column = 38
+const ice_column = 66
+
 pub fn draw(edit frame: Frame, game: Game, par_years: Size) {
   draw_heading(edit frame, game)
 
@@ -27,9 +33,14 @@ fn draw_heading(edit frame: Frame, game: Game) {
   frame.put(1, 0, game.valley.river.title, bold(paint.spray))
   frame.append(", valley {game.valley.number}", ink(paint.slate))
 
-  frame.put(map.columns + 2, 0, "Age {game.age() + 1}", bold(paint.chalk))
+  frame.put(age_column, 0, "Age {game.age() + 1}", bold(paint.chalk))
   climate = game.valley.climate_in(game.age())
   frame.append(" ({climate.name})  year {game.year.with_commas()}", ink(paint.slate))
+
+  ice_year = game.valley.river.ice_year
+  is_near = game.year >= ice_year - ice_warning_years
+  style = if is_near { bold(paint.alarm) } else { ink(paint.chalk) }
+  frame.put(ice_column, 0, "ice in {ice_year.with_commas()}", style)
 }
 
 // Draws a bar under each ledge's column, and then the same units as a sum.

@@ -1,6 +1,7 @@
+import ./game { Direction }
 import ./lip { Ledge }
-import ./samples { sample_count, snapshots }
-import ./valley { River }
+import ./samples { cells_of, sample_count, snapshots }
+import ./valley { River, Valley }
 
 test "the water on the screen is what's poured, and adds up to what the sluice lets through" {
   set_time_limit(120s)
@@ -58,13 +59,42 @@ test "the sum is whole on a lip of any width, and keeps its words wherever they 
   }
 }
 
-test "the heading gives the age and the year" {
+test "the heading gives the age, the year and the ice's year" {
   set_time_limit(120s)
-  for game in snapshots(each(River.all), 0) {
+  (river, ice) = each((River.beck, "10,000"), (River.water, "12,500"), (River.torrent, "14,500"))
+  for game in snapshots(river, 0) {
     var frame = Frame.new((80, 24))
     draw_heading(edit frame, game)
     heading = frame.text().trim()
     expect heading.contains(" Age {game.year / 1000 + 1} (")
-    expect heading.ends_with(" year {game.year.with_commas()}")
+    expect heading.trim_suffix(" ice in {ice}").trim().ends_with(" year {game.year.with_commas()}")
+    expect heading.ends_with(" ice in {ice}")
   }
+}
+
+test "the ice's year is red from 1,000 years before it, and the longest heading is whole" {
+  set_time_limit(120s)
+  (river, direction, warning_year) = each(
+    (River.beck, Direction.left, 9000),
+    (River.water, Direction.right, 11_500),
+    (River.torrent, Direction.left, 13_500),
+  )
+
+  var game = Game.new(Valley.new(river, u32.max_value()))
+  loop {
+    var frame = Frame.new((80, 1))
+    draw_heading(edit frame, game)
+    for (_, style) in cells_of(frame)[0][66..79] {
+      expect (style.color == ink(paint.alarm).color) == (game.year >= warning_year)
+    }
+
+    expect frame.text().starts_with(" {river.title}, valley 4294967295  ")
+    expect frame.text().contains(" year {game.year.with_commas()}  ")
+    if game.outcome() is not none { break }
+
+    game.swing(direction)
+    game.advance()
+  }
+
+  expect game.outcome() == :lost_to_ice
 }

@@ -1,6 +1,7 @@
 // A Session runs the view with no terminal.
 import ./grid { column_of }
 import ./pilots { Pilot }
+import ./samples { cells_of }
 
 const left = "\x1b[D"
 const right = "\x1b[C"
@@ -16,9 +17,11 @@ fn Player.new(size: (Int, Int) = (80, 24)) -> Player {
   player
 }
 
-fn Player.look(edit self) -> Text {
-  @session.render((edit provider) => with ui.View = edit provider { show(edit @app) }).text()
+fn Player.render(edit self) -> Frame {
+  @session.render((edit provider) => with ui.View = edit provider { show(edit @app) })
 }
+
+fn Player.look(edit self) -> Text { @render().text() }
 
 fn Player.press(edit self, keys: Str) -> Text {
   @session.send_keys(keys)
@@ -290,6 +293,8 @@ test "The Old Thunder's flood fits on the screen with all the rest" {
   expect screen.contains("Overhang {game.cliff.overhang(game.main_ledge().block)}, limit 3\n")
   expect screen.contains("Held up by") and screen.contains("Lake in")
   expect screen.contains("Par is 13,720 years\n")
+  expect screen.lines()[0]
+    == " The Old Thunder, valley 1            Age 1 (mild)  year 200      ice in 14,500"
 }
 
 test "the sluice's keys count in the order typed, and the current still swings" {
@@ -394,10 +399,22 @@ fn Player.sit_through(edit self, banner: Str) -> Text {
   @look()
 }
 
-test "holding one key loses to the ice, and r starts again" {
+fn Player.is_warned_of_ice(edit self) -> Bool {
+  x = @look().lines()[0].find_bytes("ice in 10,000") else panic("the ice's year isn't shown")
+  cells_of(@render())[0][x].1.color == ink(paint.alarm).color
+}
+
+test "holding one key brings a warning and then the ice, and r starts again" {
   set_time_limit(120s)
   var player = Player.in_valley(:beck, 3)
+  player.hold_until(left, 8995)
+  expect not player.is_warned_of_ice()
+  player.hold_until(left, 9000)
+  expect player.is_warned_of_ice()
+  expect player.press(" ").contains("Paused") and player.is_warned_of_ice()
+  _ = player.press(" ")
   player.hold_until(left, 10_000)
+  expect player.look().contains("year 10,000") and player.is_warned_of_ice()
 
   finish = player.sit_through("The ice has come back!")
   expect finish.lines()[1] == " The ice came back after 10.0 ages (10,000 years)."
@@ -408,6 +425,7 @@ test "holding one key loses to the ice, and r starts again" {
   expect finish.lines()[23] == " r try again   n next valley   m menu   q quit"
 
   expect player.press("r").contains("year 0") and player.app.phase is :playing
+  expect not player.is_warned_of_ice()
 }
 
 test "the ice leaves the water in a shut sluice" {
