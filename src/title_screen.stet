@@ -20,6 +20,7 @@ const lessons: List<(Text, Text)> = [
   ("", "↓ lets it all go in a flood. A full store bursts by itself."),
   ("Steer", "Cut at one side to turn. Clay is quick, and granite is slow."),
   ("", "Reach the lake, and leave every village ⌂ standing."),
+  ("Hurry", "The lake must be reached in time, before the ice comes back."),
 ]
 
 // `demo` is a game that's running by itself.
@@ -36,7 +37,7 @@ pub fn draw(edit frame: Frame, demo: Game) {
   frame.put_frame(45, 1, picture)
 
   for at, (heading, lesson) in lessons {
-    frame.put(4, 10 + at, heading.pad_end(10), bold(paint.amber))
+    frame.put(4, 9 + at, heading.pad_end(10), bold(paint.amber))
     frame.append(lesson, ink(paint.chalk))
   }
 
@@ -44,5 +45,6 @@ pub fn draw(edit frame: Frame, demo: Game) {
     frame.put(4, 19 + at, " {at + 1} ", bold(paint.night, paint.spray))
     frame.append("  {river.title.pad_end(18)}", bold(paint.spray))
     frame.append("{river.village_count} villages, overhang limit {river.limit}", ink(paint.slate))
+    frame.append(", ice in year {river.ice_year.with_commas()}", ink(paint.slate))
   }
 }

@@ -219,14 +219,19 @@ test "the menu starts any river from year 0, however long its demo has run" {
   for _ in 0..2000 { player.app.advance_demo() }
   expect player.look().contains("choose a river")
 
-  (key, title) = each(("1", "Alder Beck"), ("2", "Heron Water"), ("3", "The Old Thunder"))
+  (key, title, ice) = each(
+    ("1", "Alder Beck", "10,000"),
+    ("2", "Heron Water", "12,500"),
+    ("3", "The Old Thunder", "14,500"),
+  )
+
   menu_line = player.look().lines().first_where(line => line.contains(" {key}   {title}"))
     else panic("the river isn't on the menu")
-  expect menu_line.ends_with("overhang limit {key}")
+  expect menu_line.ends_with("overhang limit {key}, ice in year {ice}")
 
   screen = player.press(key)
   expect screen.contains("{title}, valley 1 ") and screen.contains("year 0")
-  expect screen.contains("limit {key}")
+  expect screen.contains("limit {key}") and screen.contains("ice in {ice}\n")
 }
 
 test "a valley that's passed over on one river is still dealt on another" {
@@ -356,6 +361,23 @@ test "the menu teaches the sluice" {
   expect menu.contains("↑ shuts the sluice, to store the water that a boulder wastes.\n")
   expect menu.contains("↓ lets it all go in a flood. A full store bursts by itself.\n")
   expect menu.lines()[23].ends_with("↑ ↓ the sluice   q quit")
+}
+
+test "the menu says to hurry, and has room for all of its lessons" {
+  var player = Player.new()
+  expect player.press(" m").lines()[8..19].map(line => line.trim()) == [
+    "",
+    "Undercut  Water wears away the soft rock that props up the hard cap.",
+    "A block falls when it hangs out past the overhang limit.",
+    "Dodge     It lands as a boulder, which shields the cliff for a while.",
+    "Swing to a clear ledge, and let the spill grind it down.",
+    "Flood     ↑ shuts the sluice, to store the water that a boulder wastes.",
+    "↓ lets it all go in a flood. A full store bursts by itself.",
+    "Steer     Cut at one side to turn. Clay is quick, and granite is slow.",
+    "Reach the lake, and leave every village ⌂ standing.",
+    "Hurry     The lake must be reached in time, before the ice comes back.",
+    "",
+  ]
 }
 
 test "par is shown from year 0 to the last collapse, and in a pause" {

@@ -33,6 +33,7 @@ def press(keys, expected):
 try:
     wait_for(b"choose a river")
     press(b"3", b"valley 4294967295")
+    press(b"", b"ice in 14,500")
     press(b"aqd" * 100, b"limit 3")
     wait_for(b"Shielded by rubble")
     press(b"w", b"nearly full")

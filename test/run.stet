@@ -29,6 +29,7 @@ fn main() {
   wait_for(terminal, edit screen, "choose a river")
   terminal.add("1".bytes)
   wait_for(terminal, edit screen, "2+4+73+4+2 = 85")
+  wait_for(terminal, edit screen, "ice in 10,000")
   terminal.add("qqQa".bytes)
   wait_for(terminal, edit screen, "4+73+4+2+2 = 85")
   terminal.add("\x1b[A".bytes)
