@@ -2,6 +2,7 @@
 must only panic explicitly
 
 import cores
+import ./cliff { is_breached }
 import ./deal { Deal }
 import ./game { Direction, Game, Outcome }
 import ./sluice { Lever }
@@ -20,6 +21,13 @@ pub type App {
 }
   // The valley that's played is the one that passed the pilots' trial.
   claim identical(@game.valley, @deal.valley)
+  // The player's game always has the ice. It stops in the ice's year, and the ice ends none sooner.
+  claim @game.has_ice and @game.year <= @game.valley.river.ice_year
+  claim if @phase is :playing | :paused { @game.year < @game.valley.river.ice_year }
+  claim if @phase is :ending(:lost_to_ice) | :finished(:lost_to_ice) {
+    @game.year == @game.valley.river.ice_year and not is_breached(@game.cliff)
+  }
+
   // The player is told of a win or a loss exactly when the game has one.
   claim match @phase {
     :title | :playing | :paused => @game.outcome() is none

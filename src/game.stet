@@ -47,6 +47,9 @@ pub type Game {
   claim @cliff.caps.size == @valley.channels.size * width
   claim @cliff.limit == @valley.river.limit
   claim @sluice.river == @valley.river
+  // No turn steps over the ice's year, and none comes after it.
+  claim @year % years_per_turn == 0
+  claim if @has_ice { @year <= @valley.river.ice_year }
   claim has_gorge(@cliff)
   // The last collapse of a won game leaves the ledges as they were.
   claim is_breached(@cliff) or is_lip(@ledges, @cliff)
@@ -81,6 +84,7 @@ pub fn Game.new(take valley: Valley, has_ice: Bool = true) -> Game {
   claim identical(result.valley, valley) and result.year == 0 and result.falls.is_empty()
   claim all_stand(valley.villages, result.cliff) and not is_breached(result.cliff)
   claim result.sluice.state is :open and result.sluice.stored == 0
+  claim result.has_ice == has_ice
 
   uncut = valley.uncut_cliff()
   ledges = lip.ledges(uncut)
@@ -144,6 +148,11 @@ pub fn Game.outcome(self) -> Outcome? {
   claim (result is some(:lost_village(_))) == not all_stand(@valley.villages, @cliff)
   claim (result is some(:reached_lake))
     == (all_stand(@valley.villages, @cliff) and is_breached(@cliff))
+  claim (result is some(:lost_to_ice))
+    == (@has_ice
+      and @year == @valley.river.ice_year
+      and all_stand(@valley.villages, @cliff)
+      and not is_breached(@cliff))
   claim if result is some(:lost_village(index)) {
     index < @valley.villages.size and not all_stand([@valley.villages[index]], @cliff)
   }
@@ -217,7 +226,7 @@ pub fn Game.pull(edit self, lever: Lever) {
 
 // Lets one turn pass, unless the game is over.
 pub fn Game.advance(edit self) {
-  claim identical(@valley, old @valley)
+  claim identical(@valley, old @valley) and @has_ice == old @has_ice
 
   // A block that stays supported stands, and one that doesn't becomes a whole boulder.
   claim @cliff.caps.size == old @cliff.caps.size

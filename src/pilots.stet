@@ -61,7 +61,7 @@ fn Pilot.cost_of(self, ledge: Ledge, game: Game, goal: F64) -> F64 {
 
 pub fn Pilot.play(self, take start: Game) -> Game {
   claim result.outcome() is not none
-  claim identical(result.valley, start.valley)
+  claim identical(result.valley, start.valley) and result.has_ice == start.has_ice
   claim if self is :idle { Game.swing never called }
   claim if self is not :thrifty { Game.pull never called }
 
