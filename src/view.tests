@@ -514,6 +514,37 @@ test "a village that falls in the ice's year is what the game is lost by" {
   expect not finish.contains("ice")
 }
 
+// The digit on each of the side view's five blocks, and whether that block is amber.
+fn Player.side_blocks(edit self) -> (Text, List<Bool>) {
+  cap = cells_of(@render())[2]
+  blocks = List.filled_by(5, at => cap[59 + 4 * at])
+  (
+    blocks.map(((mark, _)) => "{mark}").join(""),
+    blocks.map(((_, style)) => style.background == ink(paint.amber).color),
+  )
+}
+
+test "from the side, a block behind the ledge can hang out as far as the ledge does" {
+  set_time_limit(120s)
+  (river, year, digits, amber_count) = each(
+    (River.torrent, 1000, "321  ", 1),
+    (River.torrent, 2250, "3321 ", 2),
+    (River.beck, 1900, "11   ", 2),
+  )
+
+  var player = Player.in_valley(river, 1)
+  _ = player.wait_for_year(year)
+  expect player.side_blocks() == (digits, List.filled_by(5, at => at < amber_count))
+}
+
+test "from the side, there's no digit where the lake is" {
+  set_time_limit(120s)
+  var player = Player.in_valley(:water, 1)
+  player.hold_until(right, 300)
+  expect player.wait_for_year(9565).contains("Lake in 1 block ")
+  expect player.side_blocks() == ("2    ", [true, false, false, false, false])
+}
+
 type Step = key(Key) | wait | resize(u8, u8)
 
 table Key | bytes: Str {
