@@ -1,7 +1,8 @@
 import ./grid { steps_between }
 import ./pilots { Pilot }
 import ./samples {
-  cells_of, plain_overhang, plain_rock_mark, sample_count, snapshots, steps_to_rock,
+  cells_of, plain_overhang, plain_rock_mark, plain_side_digit, sample_count, snapshots,
+  steps_to_rock,
 }
 import ./valley { River, Valley, Village }
 
@@ -76,8 +77,8 @@ test "the panel shows the ledge's true overhang, props and shield, from the side
     expect text.contains("Shielded by rubble") == is_shielded
     expect text.contains("Cutting") == not is_shielded
 
-    cap_digits = text.lines()[1].char_list().filter_map(mark => mark.to_digit(10))
-    expect cap_digits.map(digit => Int(digit)) == List.filled_by(overhang, at => overhang - at)
+    cap = List.filled_by(5, at => "▏{plain_side_digit(game, at)}  ").join("")
+    expect text.lines()[1].ends_with("{cap}▏")
   }
 }
 

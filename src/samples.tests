@@ -66,6 +66,15 @@ pub fn plain_overhang(game: Game, block: Size) -> Int {
   steps_to_rock(game, block).min() else panic("the block hangs in the air")
 }
 
+// What the side view should show on the block that's this many rows upstream of the main current.
+pub fn plain_side_digit(game: Game, rows_upstream: Size) -> Text {
+  block = game.main_ledge().block + rows_upstream * columns
+  if game.cliff.caps.get(block) is not some(:standing) { return " " }
+
+  overhang = plain_overhang(game, block)
+  if overhang == 0 { " " } else { "{overhang}" }
+}
+
 pub table plain_rock_mark(rock: Rock) -> Str {
   :clay      => "··"
   :shale     => "  "
