@@ -22,6 +22,7 @@
 11. Whatever I do with the sluice, the game never stalls, and rule 7 still holds.
 12. No game goes on past the ice's year that's on the screen.
 13. The ice never ends a game before that year, and never takes away a win.
+14. Every overhang that the screen shows, from above or from the side, is that block's own.
 
 ## Other rules
 - Rock to the side holds a ledge up. A block's overhang is the number of steps, along and across the
@@ -73,6 +74,9 @@
   gives each rock its own mark, and shows it as it is on the banks and then in the river. On the banks the
   four rocks are easy to tell apart, and none looks like river.
 - A hanging block's digit is amber exactly when it's at the limit. Ledges and homes keep their own colors.
+- The side view's five blocks are the main current's ledge, and then those straight upstream of it in the same
+  column of the map. Each shows its own overhang, in amber exactly when that's the limit. There's no digit for
+  an overhang of 0, for a block that has fallen, or for one that would be in the lake.
 - The side view shows a boulder exactly when the main current lands on one.
 - A home that's also a ledge is drawn as `⌂▼` or `⌂▾`, without its digit. The panel has the village's worst
   overhang.

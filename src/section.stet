@@ -1,7 +1,8 @@
 // Draws the waterfall from the side, along the main current. Downstream is on the left.
 import extra/tui { Frame }
+import ./cliff { Cliff }
 import ./game { Game, years_per_turn }
-import ./grid { Spot, row_of, steps_between }
+import ./grid { Spot, row_of, steps_between, width }
 import ./paint { bold, ink, speckle }
 import ./sluice { State }
 import ./valley { Rock }
@@ -35,7 +36,7 @@ pub fn draw(edit frame: Frame, game: Game) {
   ledge = game.main_ledge()
   overhang = game.cliff.overhang(ledge.block)
   face = edge + overhang * block_columns + worn_columns(game, ledge.block, overhang)
-  draw_cap(edit frame, overhang, game.cliff.limit)
+  draw_cap(edit frame, game.cliff, ledge.block)
   draw_layers(edit frame, game, face)
   fall = fall_of(game.sluice.state)
   draw_water(edit frame, fall, game.year / years_per_turn)
@@ -68,11 +69,13 @@ fn worn_columns(game: Game, block: Spot, overhang: Int) -> Int {
   (whole - left) * block_columns / whole
 }
 
-// Each block that hangs shows its own overhang.
-fn draw_cap(edit frame: Frame, overhang: Int, limit: Int) {
+// The cap is the ledge and the blocks straight upstream of it. Each that hangs shows its own
+// overhang, and one that has fallen or would be in the lake has none.
+fn draw_cap(edit frame: Frame, cliff: Cliff, ledge: Spot) {
   for x in edge..columns by block_columns {
-    hang = overhang - (x - edge) / block_columns
-    color = if hang == limit { paint.amber } else { paint.cap_gray }
+    block = ledge + (x - edge) / block_columns * width
+    hang = if cliff.caps.get(block) is some(:standing) { cliff.overhang(block) } else { 0 }
+    color = if hang == cliff.limit { paint.amber } else { paint.cap_gray }
     frame.put(x, cap_row, if hang > 0 { "▏{hang}  " } else { "▏   " }, bold(paint.night, color))
   }
 }

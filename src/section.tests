@@ -1,3 +1,4 @@
+import ./cliff { Stream }
 import ./samples { cells_of, plain_rock_mark, sample_count, snapshots, wander }
 import ./valley { River }
 
@@ -88,4 +89,19 @@ test "a block of the cap is amber exactly when its digit is the limit" {
       expect (style.background == ink(paint.amber).color) == ("{mark}" == "{river.limit}")
     }
   }
+}
+
+test "a block behind the ledge that has fallen has no digit, and one beyond it has its own" {
+  // Wear away the rock under the second block and its four neighbors, so that only it falls.
+  var cliff = Cliff.new(1, List<Size>.filled(4 * width, 1))
+  (ledge, pool) = (5, 0)
+  for block in [ledge, ledge + width - 1, ledge + width, ledge + width + 1, ledge + 2 * width] {
+    _ = cliff.erode([Stream { ledge: block, pool, units: 1 }], max_grinding: 3)
+  }
+
+  expect cliff.caps[ledge + width] is :boulder(_)
+
+  var frame = Frame.new((columns, rows))
+  draw_cap(edit frame, cliff, ledge)
+  expect frame.text().lines()[1].trim() == "▏1  ▏   ▏1  ▏   ▏   ▏"
 }
