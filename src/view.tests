@@ -545,6 +545,31 @@ test "from the side, there's no digit where the lake is" {
   expect player.side_blocks() == ("2    ", [true, false, false, false, false])
 }
 
+// The panel's line about par, and its style.
+fn Player.par_line(edit self) -> (Text, tui.Style) {
+  cells = cells_of(@render())[14][48..]
+  (cells.map(((mark, _)) => "{mark}").join("").trim(), cells[0].1)
+}
+
+test "a par that's later than the ice says so, from year 0 and in a pause" {
+  set_time_limit(120s)
+  (river, number, line, style) = each(
+    (River.torrent, u32(34), "Par 14,770 loses to the ice", bold(paint.alarm)),
+    (River.torrent, u32(461), "Par 14,505 loses to the ice", bold(paint.alarm)),
+    (River.water, u32(664), "Par 12,550 loses to the ice", bold(paint.alarm)),
+    (River.torrent, u32(245), "Par is 14,500 years", ink(paint.chalk)),
+  )
+
+  var player = Player.in_valley(river, number)
+  expect player.par_line() == (line, style)
+  player.wait(3)
+  expect player.press(" ").contains("Paused") and player.par_line() == (line, style)
+
+  _ = player.press(" ")
+  while player.app.phase is :playing { player.app.advance() }
+  expect player.app.phase is :ending(_) and player.par_line() == (line, style)
+}
+
 type Step = key(Key) | wait | resize(u8, u8)
 
 table Key | bytes: Str {
