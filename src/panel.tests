@@ -6,9 +6,9 @@ import ./samples {
 }
 import ./valley { River, Valley, Village }
 
-fn panel_frame(game: Game) -> Frame {
+fn panel_frame(game: Game, par_years: Size = 10_000) -> Frame {
   var frame = Frame.new((columns, 21))
-  draw(edit frame, game, par_years: 10_000)
+  draw(edit frame, game, par_years)
   frame
 }
 
@@ -175,6 +175,33 @@ test "the panel gives the sluice's state and its store, which are red while it's
     for (_, style) in [cells[10][0], cells[11][0], cells[11][21]] {
       expect (style.color == ink(paint.alarm).color) == is_warned
     }
+  }
+}
+
+fn expect_par(game: Game, par_years: Size, loses: Bool) {
+  (frame, par) = (panel_frame(game, par_years), par_years.with_commas())
+  line = if loses { "Par {par} loses to the ice" } else { "Par is {par} years" }
+  expect frame.text().lines()[13] == line
+  for (_, style) in cells_of(frame)[13][..line.size] {
+    expect style == if loses { bold(paint.alarm) } else { ink(paint.chalk) }
+  }
+}
+
+test "on each river, any par after the ice's year is a warning, and no other is" {
+  set_time_limit(120s)
+  (river, ice_year) = each((River.beck, 10_000), (River.water, 12_500), (River.torrent, 14_500))
+  game = Game.new(Valley.new(river, 1))
+  for par_years in 5000..=20_000 by 5 { expect_par(game, par_years, loses: par_years > ice_year) }
+}
+
+// Par is the ice's very year on The Old Thunder 245, and just after it on 461 and Heron Water 664.
+test "the panel says that par loses to the ice exactly when par's own keys do" {
+  set_time_limit(120s)
+  valley = Valley.new(each(River.all), u32(each(245, 461, 664, 0, 34)))
+  par_years = Pilot.steady.play(Game.new(valley, has_ice: false)).year
+  played = Pilot.steady.play(Game.new(valley))
+  for game in [Game.new(valley), played] {
+    expect_par(game, par_years, loses: played.outcome() is some(:lost_to_ice))
   }
 }
 
