@@ -1,10 +1,5 @@
 # Notes
 
-## Open questions
-- Should par ever be later than the ice? The ticket keeps every par, so in about 3 valleys in 100 on The
-  Old Thunder, such as 34, and a few on Heron Water, such as 664, a player who only keeps to par loses. They
-  are dealt as before, since they can be won in time, and any win there is at least "swift".
-
 ## Rules that must always hold
 1. A cap block falls only when it hangs out further than the overhang limit on the screen, and then
    it always does.
@@ -23,6 +18,7 @@
 12. No game goes on past the ice's year that's on the screen.
 13. The ice never ends a game before that year, and never takes away a win.
 14. Every overhang that the screen shows, from above or from the side, is that block's own.
+15. I'm told that par loses to the ice exactly when it does.
 
 ## Other rules
 - Rock to the side holds a ledge up. A block's overhang is the number of steps, along and across the
@@ -89,7 +85,9 @@
 - Par and the expert's time are measured with no ice, so they can be later than it. A valley passes the
   trial only if some pilot also wins it with the ice. Where par's and the expert's can't, as on The Old
   Thunder 1134, a more wary one tries, whose time isn't shown. If that fails too, rule 6 comes first, and
-  the valley is passed over.
+  the valley is passed over, even if a person could win it, as on The Old Thunder 119723.
+- Where par is later than the ice's year, the panel's line reads `Par 14,770 loses to the ice`, in red, for as
+  long as the game is shown. A par in the ice's very year wins, and reads `Par is 14,500 years`.
 - The finish of a win gives par and the expert's time in exact years, with commas, and the player's own time
   in both ages and years.
 - On the finish, each of the first 20 ages has its own color, and neighbors are easy to tell apart. The

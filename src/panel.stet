@@ -22,7 +22,7 @@ pub fn draw(edit frame: Frame, game: Game, par_years: Size) {
 
   draw_sluice(edit frame, game.sluice, section.rows + 3)
   draw_progress(edit frame, game, section.rows + 5)
-  frame.put(0, section.rows + 6, "Par is {par_years.with_commas()} years", ink(paint.chalk))
+  draw_par(edit frame, par_years, game.valley.river.ice_year, section.rows + 6)
   draw_villages(edit frame, game, section.rows + 7)
   draw_key(edit frame, section.rows + 11)
 }
@@ -69,6 +69,15 @@ fn draw_progress(edit frame: Frame, game: Game, y: Int) {
   left = game.rows_to_lake()
   frame.put(0, y, "Lake in {left.with_noun("block", "blocks")}", ink(paint.chalk))
   draw_gauge(edit frame, y, game.cliff.rows() - left, game.cliff.rows(), paint.river_blue)
+}
+
+// Reaching the lake in the ice's very year is still a win.
+fn draw_par(edit frame: Frame, par_years: Size, ice_year: Size, y: Int) {
+  if par_years > ice_year {
+    frame.put(0, y, "Par {par_years.with_commas()} loses to the ice", bold(paint.alarm))
+  } else {
+    frame.put(0, y, "Par is {par_years.with_commas()} years", ink(paint.chalk))
+  }
 }
 
 fn draw_gauge(edit frame: Frame, y: Int, part: Int, whole: Int, color: Rgb) {
