@@ -570,6 +570,29 @@ test "a par that's later than the ice says so, from year 0 and in a pause" {
   expect player.app.phase is :ending(_) and player.par_line() == (line, style)
 }
 
+test "a block that falls far behind the lip is on the map, before and after" {
+  set_time_limit(120s)
+  var player = Player.in_valley(:torrent, 0)
+  player.hold_until(left, 5000)
+  player.hold_until(right, 5485)
+  player.session.resize((80, each(24, 40)))
+
+  ledge_y =
+    player.look().lines().find_where(line => line.contains("▼▼")) else panic("it has a ledge")
+  (mark, style) = cells_of(player.render())[ledge_y + 5][12]
+  expect mark == '3' and style.color == ink(paint.amber).color
+
+  player.hold_until(right, 5490)
+  var fresh = List<(Int, Int)>()
+  for y, cells in cells_of(player.render()) {
+    for x, cell in cells {
+      if cell == ('(', bold(paint.night, paint.amber)) { fresh.push((x, y)) }
+    }
+  }
+
+  expect fresh == [(6, ledge_y + 2), (8, ledge_y + 3), (10, ledge_y + 4), (12, ledge_y + 5)]
+}
+
 type Step = key(Key) | wait | resize(u8, u8)
 
 table Key | bytes: Str {
