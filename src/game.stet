@@ -80,6 +80,14 @@ pub spec fn is_safe(cliff: Cliff, block: Int) -> Bool {
     }
 }
 
+// The rows in which a block can fall in the next turn. A ledge is from two rows behind the head of
+// the gorge to one ahead of it. It wears props within the limit, and they hold blocks within the
+// limit again.
+pub spec fn is_in_reach(cliff: Cliff, block: Int) -> Bool {
+  is_uncut_beyond(cliff, block / width + 2 * cliff.limit + 2)
+    and not is_uncut_beyond(cliff, block / width - 2 * cliff.limit - 2)
+}
+
 pub fn Game.new(take valley: Valley, has_ice: Bool = true) -> Game {
   claim identical(result.valley, valley) and result.year == 0 and result.falls.is_empty()
   claim all_stand(valley.villages, result.cliff) and not is_breached(result.cliff)
@@ -283,6 +291,13 @@ pub fn Game.advance(edit self) {
       <= water_near(spot, streams, before.caps, before.limit)
   }
 
+  // No block falls far from the head of the gorge, which is what the map shows.
+  claim every spot in 0..before.caps.size {
+    if before.caps[spot] is :standing and @cliff.caps[spot] is not :standing {
+      is_in_reach(before, spot)
+    }
+  }
+
   // The game never stalls: the main current wears some rock, or else grinds its boulder.
   spec pool = (old self).main_ledge().pool
   claim if (old self).outcome() is none {
@@ -304,6 +319,7 @@ pub fn Game.advance(edit self) {
   supply = @supply()
   fallen = @cliff.erode(@streams(), max_grinding(@sluice.state))
   proof safe_blocks_stay_safe(before, @cliff, streams)
+  proof far_blocks_stay_held(before, @cliff, streams)
   @sluice.pass(supply)
   @year = Size.of(@year + years_per_turn) else panic("no game lasts for 2^56 years")
   record_falls(edit @falls, fallen, @year)
@@ -368,6 +384,37 @@ proof fn safe_blocks_stay_safe(before: Cliff, after: Cliff, streams: [Stream]) {
     }
   } by {
     // The prop is more rows behind every ledge than the limit.
+    prove every stream in streams { distance(prop, stream.ledge) > before.limit }
+  }
+}
+
+// A block that's out of reach has no prop within the limit of a ledge, so it loses none.
+proof fn far_blocks_stay_held(before: Cliff, after: Cliff, streams: [Stream]) {
+  require after.limit == before.limit, after.caps.size == before.caps.size
+  require every stream in streams {
+    is_uncut_beyond(before, stream.ledge / width + 2)
+      and stream.pool < before.caps.size
+      and before.caps[stream.pool] is not :standing
+      and distance(stream.ledge, stream.pool) == 1
+  }
+
+  require every spot in 0..before.caps.size {
+    before.rock[spot] - after.rock[spot] <= water_near(spot, streams, before.caps, before.limit)
+  }
+
+  claim every block in 0..before.caps.size {
+    if before.caps[block] is :standing and not is_in_reach(before, block) {
+      is_held(after.rock, block, after.limit)
+    }
+  }
+
+  prove every block in 0..before.caps.size {
+    every prop in 0..before.caps.size {
+      if not is_in_reach(before, block) and distance(prop, block) <= before.limit {
+        after.rock[prop] >= before.rock[prop]
+      }
+    }
+  } by {
     prove every stream in streams { distance(prop, stream.ledge) > before.limit }
   }
 }

@@ -1,7 +1,7 @@
 // Draws the valley from above, with upstream at the top and the waterfall near the bottom.
 import extra/tui { Frame, Style }
 import ./cliff { Mass }
-import ./game { Game, years_per_turn }
+import ./game { Game, is_in_reach, is_safe, years_per_turn }
 import ./grid { Spot, column_of, row_of, spot_at, width }
 import ./lip
 import ./paint { Rgb, Rubble, bold, ink, speckle }
@@ -38,13 +38,28 @@ table water_of(state: State) -> Water {
 pub const main_ledge_tile = Tile { mark: "▼▼", style: bold(paint.lake_blue, paint.foam) }
 
 pub fn draw(edit frame: Frame, game: Game) {
-  bottom = max(lip.head_row(game.cliff) - rows_below_head, -2)
+  bottom = bottom_row(game)
   for y in 0..frame.rows {
     for column in 0..width {
       tile = tile_at(game, column, bottom + frame.rows - 1 - y)
       frame.put(column * tile_columns, y, tile.mark, tile.style)
     }
   }
+}
+
+// The row of the valley that's on the map's last line.
+fn bottom_row(game: Game) -> Int {
+  // No block that can still fall is below the map.
+  claim every block, cap in game.cliff.caps {
+    if cap is :standing and not is_safe(game.cliff, block) { result <= block / width }
+  }
+
+  // Any that can fall in the next turn is in the 20 lines that the smallest terminal has room for.
+  claim every block in 0..game.cliff.caps.size {
+    if is_in_reach(game.cliff, block) { result <= block / width < result + 20 }
+  }
+
+  max(lip.head_row(game.cliff) - rows_below_head, -2)
 }
 
 fn tile_at(game: Game, column: Int, row: Int) -> Tile {

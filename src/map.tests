@@ -116,6 +116,15 @@ test "no block that hangs out falls without its digit, or the water, showing on 
   })
 }
 
+test "the map never scrolls back" {
+  set_time_limit(120s)
+  var last_bottom = -2
+  wander(each(River.all), each(0..sample_count), game => {
+    expect bottom_row(game) >= last_bottom
+    last_bottom = bottom_row(game)
+  })
+}
+
 test "a home flashes red only while it hangs at the limit" {
   var game = Game.new(Valley.new(each(River.all), 1)), red_turns = 0
   while game.outcome() is none {

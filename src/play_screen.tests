@@ -43,6 +43,20 @@ test "the water on the screen is what's poured, and adds up to what the sluice l
   }
 }
 
+test "every terminal has the same 20 lines of the map, and a taller one adds more upstream" {
+  set_time_limit(120s)
+  for game in snapshots(each(River.all), 0) {
+    var picture = Frame.new((46, 20))
+    map.draw(edit picture, game)
+    for rows in [24, 25, 40] {
+      var frame = Frame.new((80, rows))
+      draw(edit frame, game, par_years: 10_000)
+      expect cells_of(frame)[rows - 23..rows - 3].map(cells => copy cells[..46])
+        == cells_of(picture)
+    }
+  }
+}
+
 test "the sum is whole on a lip of any width, and keeps its words wherever they fit" {
   // These are the largest flows with no flood, and then The Old Thunder's floods.
   (flow, count) = (each(110, 169, 247, 532, 570, 627), each(1..=23))
