@@ -19,6 +19,7 @@
 13. The ice never ends a game before that year, and never takes away a win.
 14. Every overhang that the screen shows, from above or from the side, is that block's own.
 15. I'm told that par loses to the ice exactly when it does.
+16. No block falls that wasn't on the map in the turn before.
 
 ## Other rules
 - Rock to the side holds a ledge up. A block's overhang is the number of steps, along and across the
@@ -66,6 +67,9 @@
 - The first age is mild. A wet age supplies 130% of the river's usual flow, and a dry one 80%.
 - A village that falls in the same turn as the lake is reached is still a loss.
 - A village is "safe for good" once each of its homes has a prop that the water can no longer reach.
+- The map reaches far enough downstream for every block that can still fall, and never scrolls back. That's
+  eight rows behind the head of the gorge on The Old Thunder, and the other rivers show six. A taller
+  terminal shows more upstream.
 - Where the map draws a rock's mark on a standing block, it's the mark of the rock at that spot. The key
   gives each rock its own mark, and shows it as it is on the banks and then in the river. On the banks the
   four rocks are easy to tell apart, and none looks like river.

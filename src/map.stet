@@ -12,7 +12,7 @@ import ./valley { Rock }
 pub const tile_columns = 2
 pub const columns = width * tile_columns
 
-const rows_below_head = 6
+const min_rows_below_head = 6
 const lake_rows = 7
 const dust_years = 4 * years_per_turn
 
@@ -59,7 +59,9 @@ fn bottom_row(game: Game) -> Int {
     if is_in_reach(game.cliff, block) { result <= block / width < result + 20 }
   }
 
-  max(lip.head_row(game.cliff) - rows_below_head, -2)
+  // The water wears props within the limit of a ledge, and they hold blocks as far again.
+  lowest_fall = lip.first_wet_row(game.cliff) - 2 * game.cliff.limit
+  max(min(lowest_fall, lip.head_row(game.cliff) - min_rows_below_head), -2)
 }
 
 fn tile_at(game: Game, column: Int, row: Int) -> Tile {

@@ -8,7 +8,7 @@ import ./valley { River, Valley }
 fn tiles_on_map(game: Game) -> Map<Spot, Tile> {
   var frame = Frame.new((columns, 20)), tiles = Map<Spot, Tile>()
   draw(edit frame, game)
-  top = max(lip.head_row(game.cliff) + 13, 17)
+  top = max(lip.head_row(game.cliff) + if game.valley.river is :torrent { 11 } else { 13 }, 17)
   for y, cells in cells_of(frame) {
     if not (0 <= top - y < game.valley.rows()) { continue }
 

@@ -577,8 +577,8 @@ test "a block that falls far behind the lip is on the map, before and after" {
   player.hold_until(right, 5485)
   player.session.resize((80, each(24, 40)))
 
-  ledge_y =
-    player.look().lines().find_where(line => line.contains("▼▼")) else panic("it has a ledge")
+  ledge_y = player.look().lines().find_where(line => line.char_list().first_items(46).has('▼'))
+    else panic("it has a ledge")
   (mark, style) = cells_of(player.render())[ledge_y + 5][12]
   expect mark == '3' and style.color == ink(paint.amber).color
 
