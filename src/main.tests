@@ -34,6 +34,15 @@ test "Ctrl-C quits a game that q doesn't"
   expect main() == 130 and Terminal.mode is :normal
 }
 
+test "an F2 whose bytes arrive 100 ms apart doesn't quit the menu" {
+  run_as_written()
+  (first, rest) = each(("\x1b", "OQ"), ("\x1bO", "Q"))
+  Stdin.after(1s, first)
+  Stdin.after(1100ms, rest)
+  Stdin.after(2s, "\x03")
+  expect main() == 130
+}
+
 test "the terminal is put back after SIGTERM" {
   run_as_written()  // If the signal were lost, the program would rightly keep running.
   Signals.after(1s, :term)

@@ -593,6 +593,48 @@ test "a block that falls far behind the lip is on the map, before and after" {
   expect fresh == [(6, ledge_y + 2), (8, ledge_y + 3), (10, ledge_y + 4), (12, ledge_y + 5)]
 }
 
+// Sends these bytes with 100 ms after each piece, as a poor connection might.
+fn Player.press_slowly(edit self, pieces: [Text]) -> Text {
+  for piece in pieces {
+    _ = @press(piece)
+    @wait(1)
+  }
+
+  @look()
+}
+
+test "an arrow that arrives in pieces neither swings the current nor shuts the sluice" {
+  var player = Player.new()
+  arrows: List<List<Text>> = [["\x1b", "[D"], ["\x1b[", "A"], ["\x1bO", "D"], ["\x1b", "O", "A"]]
+  for pieces in arrows {
+    expect_sluice(player.press_slowly(pieces), "open", "0 of 2,550", "2+4+73+4+2 = 85")
+  }
+}
+
+test "any other capital, a small letter and a whole arrow still swing the current, once" {
+  cases: List<(List<Text>, Text)> = [
+    (["D"], "2+2+4+73+4"),
+    (["[", "d"], "2+2+4+73+4"),
+    (["\x1b", "[D", "D"], "2+2+4+73+4"),
+    (["[", left], "4+73+4+2+2"),
+  ]
+
+  for (pieces, water) in cases {
+    var player = Player.new()
+    expect player.press_slowly(pieces).contains("Water {water} = 85")
+  }
+}
+
+test "in a pause, a function key that arrives in pieces neither quits nor restarts" {
+  var player = Player.new()
+  player.wait(3)
+  paused = player.press(" ")
+  expect player.press_slowly(["\x1b", "OQ"]) == paused and not player.session.has_quit()
+  expect player.press_slowly(["\x1b", "OR"]) == paused and paused.contains("year 15")
+  _ = player.press("Q")
+  expect player.session.has_quit()
+}
+
 type Step = key(Key) | wait | resize(u8, u8)
 
 table Key | bytes: Str {
