@@ -635,6 +635,89 @@ test "in a pause, a function key that arrives in pieces neither quits nor restar
   expect player.session.has_quit()
 }
 
+type Screen = menu | game | shut_sluice | pause | ending | finish | too_small
+
+fn Player.on(screen: Screen) -> Player {
+  var player = Player.new()
+  player.wait(3)
+  match screen {
+    :menu => _ = player.press(" m")
+    :game => {}
+    :shut_sluice => _ = player.press(up)
+    :pause => _ = player.press(" ")
+    :ending | :finish => while player.app.phase is :playing { player.app.advance() }
+    :too_small => player.session.resize((79, 24))
+  }
+
+  if screen is :finish { player.app.show_finish() }
+  _ = player.look()
+  player
+}
+
+const capitals = "ABCDEFGHIJKLMNOPQRSTUVWXYZ"
+
+// The arrows, Home, End and F1 to F4 are all Esc, then [ or O, and then a capital.
+test "on every screen, no key that ends in a capital does anything when it's cut into pieces" {
+  set_time_limit(120s)
+  var player = Player.on(each(Screen.all))
+  before = player.look()
+  for lead in ["[", "O"] {
+    for last in capitals.chars {
+      cuts: List<List<Text>> = [
+        ["\x1b", "{lead}{last}"],
+        ["\x1b{lead}", "{last}"],
+        ["\x1b", lead, "{last}"],
+      ]
+      for pieces in cuts {
+        for piece in pieces { player.session.send_keys(piece) }
+        expect player.look() == before and not player.session.has_quit()
+      }
+    }
+  }
+}
+
+test "on every screen, a capital does what its small letter does, even just after a lost key" {
+  set_time_limit(120s)
+  screen = each(Screen.all)
+  start = Player.on(screen)
+  size = (if screen is :too_small { 79 } else { 80 }, 24)
+  for capital in capitals.chars {
+    var player = Player { app: start.app, session: ui.Session.new(size) }
+    var plain = Player { app: start.app, session: ui.Session.new(size) }
+    expect player.press("[D{capital}") == plain.press("{capital.lower_ascii()}")
+    expect player.session.has_quit() == plain.session.has_quit()
+  }
+}
+
+test "only [ and O, with or without Alt, stop the capital after them, and never a small letter" {
+  set_time_limit(120s)
+  running = Player.new()
+  keys = List.filled_by(95, at => "{Char(u8(32 + at))}").filter(key => key is not " " | "p" | "P")
+  for key in keys.flat_map(key => [key, "\x1b{key}"]) + ["\x0f", "\x1b", "\t", "\r", left, down] {
+    for letter in ["W", "w"] {
+      var player = Player { app: running.app, session: ui.Session.new((80, 24)) }
+      player.session.send_keys(key)
+      is_lost = letter == "W" and key is "[" | "O" | "\x1b[" | "\x1bO"
+      expect player.press(letter).contains(if is_lost { "Sluice open" } else { "Sluice shut" })
+    }
+  }
+}
+
+test "the key before a capital counts however long ago it was, and on whichever screen" {
+  set_time_limit(120s)
+  (keys, quits) = each(("[", false), ("O", false), ("[x", true))
+  var player = Player.new(each((80, 24), (79, 24)))
+  _ = player.press(keys)
+  player.session.resize((80, 24))
+  while player.app.phase is :playing { player.app.advance() }
+  player.wait(100)
+
+  // A paste isn't a key.
+  expect player.press("\x1b[200~x\x1b[201~").contains("fell into the gorge")
+  _ = player.press("Q")
+  expect player.session.has_quit() == quits
+}
+
 type Step = key(Key) | wait | resize(u8, u8)
 
 table Key | bytes: Str {
