@@ -1,5 +1,10 @@
 # Notes
 
+## Open questions
+- Should a broken key that has digits in it be lost too? Only a capital straight after `[` or `O` is dropped.
+  So if Ctrl-← arrives as Esc and then `[1;5D`, its `D` still swings the current right, and in the menu a
+  Delete that arrives as Esc and then `[3~` starts The Old Thunder.
+
 ## Rules that must always hold
 1. A cap block falls only when it hangs out further than the overhang limit on the screen, and then
    it always does.
@@ -39,6 +44,8 @@
   quit at once from the menu, a pause, the finish, and the message that the terminal is too small. Ctrl-C
   quits from anywhere. While a game runs, the bottom line offers `space pause or quit`.
 - Keys that arrive together count in the order typed.
+- On every screen, a capital letter does nothing if the key just before it was `[` or `O`, with or without
+  Alt, however long ago. That goes for `Q`, and for every other capital in these notes. A paste isn't a key.
 - In each turn the lake supplies that age's flow, and the river's flow is what passes the sluice. Every
   game starts with the sluice open and nothing stored.
   - Open, it passes the whole supply.

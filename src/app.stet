@@ -18,6 +18,8 @@ pub type App {
   pub readonly deal: Deal,
   pub readonly game: Game,
   pub readonly phase: Phase,
+  // Whether the last key was [ or O, which may be the middle of a key that's arriving in pieces.
+  pub may_be_mid_key: Bool = false,
 }
   // The valley that's played is the one that passed the pilots' trial.
   claim identical(@game.valley, @deal.valley)

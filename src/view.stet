@@ -17,6 +17,7 @@ const min_rows = 24
 
 // This runs again after every key or timer, so it changes the state only inside a handler.
 pub fn show(edit app: App) {
+  drop_broken_keys(edit app)
   ui.with_size((columns, rows) => {
     if columns < page_columns or rows < min_rows {
       ui.text(
@@ -28,6 +29,18 @@ pub fn show(edit app: App) {
 
     handle_events(edit app)
     ui.canvas((edit frame) => draw(edit frame, app))
+  })
+}
+
+// A terminal sends an arrow, or F1 to F4, as Esc, then [ or O, and then a capital. On a poor
+// connection those can be read as separate keys, and the capital mustn't steer or quit.
+fn drop_broken_keys(edit app: App) {
+  ui.intercept_keys(event => {
+    if event is not :key(_, _) { return false }
+
+    is_last_piece = app.may_be_mid_key and event is :key(:char('A'..='Z'), :plain)
+    app.may_be_mid_key = event is :key(:char('[' | 'O'), :plain | :alt)
+    is_last_piece
   })
 }
 
