@@ -414,7 +414,5 @@ proof fn far_blocks_stay_held(before: Cliff, after: Cliff, streams: [Stream]) {
         after.rock[prop] >= before.rock[prop]
       }
     }
-  } by {
-    prove every stream in streams { distance(prop, stream.ledge) > before.limit }
   }
 }
