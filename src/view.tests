@@ -750,3 +750,81 @@ test "any keys at any size leave a screen that fits, and don't quit" (steps: Ste
     expect player.look().lines().size <= rows and not player.session.has_quit()
   }
 }
+
+test "p and P each pause and go on" {
+  var player = Player.new()
+  for (pause, go_on) in [("p", "P"), ("P", "p")] {
+    expect player.press(pause).lines()[23]
+      == " Paused.  space go on   r restart   n next valley   m menu   q quit"
+    expect player.app.phase is :paused
+    expect not player.press(go_on).contains("Paused") and player.app.phase is :playing
+  }
+}
+
+test "a boulder is amber for the four turns after it lands, and then gray" {
+  (line, column) = (17, 23)
+  var player = Player.new()
+  expect not player.wait_for_year(75).lines()[line - 1].contains("()")
+  for year in 80..=100 by 5 {
+    _ = player.wait_for_year(year)
+    style = bold(paint.night, if year < 100 { paint.amber } else { paint.cap_gray })
+    expect cells_of(player.render())[line - 1][column - 1..=column] == [('(', style), (')', style)]
+  }
+}
+
+test "from the side, the hollow deepens as the props wear" {
+  var player = Player.new()
+  for (year, shale_columns) in [(10, 19), (20, 17), (50, 15), (75, 14)] {
+    floor = player.wait_for_year(year).lines()[7]
+    expect floor.ends_with("─".repeat(shale_columns))
+    expect not floor.ends_with("─".repeat(shale_columns + 1))
+  }
+}
+
+test "a tall terminal shows the lake beyond the valley, and mountains beyond that" {
+  var player = Player.new((80, 60))
+  for at, cells in cells_of(player.render())[1..55] {
+    line = at + 2
+    map = cells[..46]
+    is_mountains =
+      map.all(((mark, _)) => mark is '/' | '\\' | ' ') and map.any(((mark, _)) => mark == '/')
+    is_lake = map.all(((_, style)) => style == ink(paint.spray, paint.lake_blue))
+    expect is_mountains == (line <= 9) and is_lake == (10 <= line <= 16)
+  }
+}
+
+test "the page is centered, and an odd column goes to the right" {
+  (columns, title_column) = each((80, 2), (81, 2), (120, 22), (121, 22))
+  var player = Player.new((columns, 24))
+  expect player.look().lines()[0].find_bytes("Alder Beck") == title_column - 1
+}
+
+test "a terminal that's too small shows only what it's waiting for" {
+  var player = Player.new(each((79, 24), (80, 23)))
+  expect player.look().trim_end()
+    == "The game waits until the terminal is at least 80 by 24. Press q to quit."
+}
+
+test "the menu's side view plays the valley at a game's pace, and starts again when it's lost" {
+  set_time_limit(120s)
+  var player = Player { app: App.new(1), session: ui.Session.new((80, 24)) }
+  _ = player.look()
+  for _ in 0..2 {
+    for turn in 0..445 {
+      screen = player.look()
+      expect screen.contains("choose a river") and player.app.game.year == 5 * turn
+      if turn <= 16 { expect screen.contains("▄████▄") == (turn == 16) }
+      player.wait(1)
+    }
+  }
+}
+
+test "a valley that no pilot wins in time is passed over on that river alone" {
+  set_time_limit(120s)
+  var player = Player { app: App.new(119_723), session: ui.Session.new((80, 24)) }
+  _ = player.look()
+  screen = player.press("3")
+  expect screen.contains("The Old Thunder, valley 119724 ")
+  expect screen.contains("Par is 13,235 years\n")
+  expect player.press(" m1").contains("Alder Beck, valley 119723 ")
+}
