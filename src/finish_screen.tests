@@ -1,6 +1,6 @@
 import ./pilots { Pilot }
-import ./samples { cells_of, color_distance, sample_count, snapshots }
-import ./valley { River, Valley }
+import ./samples { cells_of, color_distance, new_game, sample_count, snapshots, steer_one_turn }
+import ./valley { River }
 
 fn finish_frame(game: Game) -> Frame {
   var frame = Frame.new((80, 24))
@@ -34,7 +34,7 @@ test ages_text {
 }
 
 test "a win shows its ages, and a gorge from the mouth to the lake" {
-  game = Pilot.steady.play(Game.new(Valley.new(each(River.all), 1)))
+  game = Pilot.steady.play(new_game(each(River.all), 1))
   text = finish_text(game)
   expect text.contains(
     "reached the lake in {ages_text(game.year)} ({game.year.with_commas()} years)"
@@ -46,7 +46,7 @@ test "a win shows its ages, and a gorge from the mouth to the lake" {
 }
 
 test "a loss names the village and marks it, and the gorge stops there" {
-  game = Pilot.idle.play(Game.new(Valley.new(:beck, 1)))
+  game = Pilot.idle.play(new_game(:beck, 1))
   text = finish_text(game)
   expect text.contains("Gorsey fell into the gorge") and text.contains("X")
   expect carved_columns(text).size < valley_columns / 2
@@ -54,12 +54,9 @@ test "a loss names the village and marks it, and the gorge stops there" {
 
 test "a loss names the village that fell, when that isn't the first" {
   set_time_limit(120s)
-  var game = Game.new(Valley.new(:beck, 1))
+  var game = new_game(:beck, 1)
   (first, second) = (copy game.valley.villages[0], copy game.valley.villages[1])
-  while game.outcome() is none and not game.has_passed(first) {
-    if Pilot.steady.choose(game) is some(direction) { game.swing(direction) }
-    game.advance()
-  }
+  while game.outcome() is none and not game.has_passed(first) { steer_one_turn(edit game, :steady) }
 
   text = finish_text(Pilot.idle.play(game))
   expect text.contains("{second.name} fell into the gorge") and not text.contains(first.name)
@@ -93,7 +90,7 @@ test "par and the expert's time are in years, so that a near miss shows" {
 
 test "par is given alone where there's no expert's time" {
   set_time_limit(120s)
-  lines = finish_text(Pilot.steady.play(Game.new(Valley.new(:torrent, 242)))).lines()
+  lines = finish_text(Pilot.steady.play(new_game(:torrent, 242))).lines()
   expect lines[1] == " The waterfall reached the lake in 13.5 ages (13,550 years)."
   expect lines[20] == " A swift river! Par is 13,550 years."
 }
@@ -136,7 +133,7 @@ test "the praise agrees with the years on the finish" {
 
 test "the gravel and the boulders are those in the gorge, and add up to the blocks that fell" {
   set_time_limit(120s)
-  start = Game.new(Valley.new(each(River.all), 1))
+  start = new_game(each(River.all), 1)
   game = each(Pilot.idle, Pilot.nimble).play(start)
   fallen =
     start.cliff.caps.count(cap => cap is :standing) - game.cliff.caps.count(cap => cap is :standing)
@@ -149,7 +146,7 @@ test "the gravel and the boulders are those in the gorge, and add up to the bloc
 }
 
 test "the last age's number is under the home that fell in it" {
-  lines = finish_text(Pilot.idle.play(Game.new(Valley.new(:beck, 191)))).lines()
+  lines = finish_text(Pilot.idle.play(new_game(:beck, 191))).lines()
   picture_line = lines.first_where(line => line.contains("X")) else panic("no home is marked")
   ages_line = lines.first_where(line => line.starts_with(" age ")) else panic("no ages are shown")
   expect ages_line.char_list().find('3') == picture_line.char_list().find('X')
@@ -221,7 +218,7 @@ test "the first 20 ages have a color each, and neighbors are far apart" {
 }
 
 test "a loss says how far away the lake was" {
-  game = Pilot.idle.play(Game.new(Valley.new(:beck, 191)))
+  game = Pilot.idle.play(new_game(:beck, 191))
   expect game.valley.rows() == 39 and game.falls.map(fall => row_of(fall.block)).max() == 15
   expect finish_text(game).contains("The lake was 23 blocks away.")
 }

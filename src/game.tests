@@ -2,10 +2,8 @@ import random
 import ./cliff { Cap }
 import ./grid { steps_between }
 import ./pilots { Pilot }
-import ./samples { sample_count, wander }
+import ./samples { advance_to, new_game, sample_count, steer_one_turn, wander }
 import ./valley { River }
-
-fn new_game(river: River, number: u32) -> Game { Game.new(Valley.new(river, number)) }
 
 fn Game.main_column(self) -> Size { column_of(@main_ledge().block) }
 
@@ -138,8 +136,7 @@ test "a village that has been passed stays safe, even if the player turns on it,
   for village in copy game.valley.villages {
     while not game.has_passed(village) {
       expect game.outcome() is none
-      if Pilot.steady.choose(game) is some(direction) { game.swing(direction) }
-      game.advance()
+      steer_one_turn(edit game, :steady)
     }
 
     for (direction, floods) in Direction.all.flat_map(side => [(side, false), (side, true)]) {
@@ -154,55 +151,48 @@ test "a village that has been passed stays safe, even if the player turns on it,
   }
 }
 
-fn Game.advance_to(edit self, year: Size) {
-  while @year < year {
-    expect @outcome() is none
-    @advance()
-  }
-}
-
 test "a flood grinds a boulder twice as fast, in its last turn too, and still doesn't get past it" {
   var game = new_game(:beck, 1)
-  game.advance_to(80)
+  advance_to(edit game, 80)
   pool = game.main_ledge().pool
   expect game.cliff.caps[pool] == :boulder(60)
 
   var untouched = copy game
-  untouched.advance_to(175)
+  advance_to(edit untouched, 175)
   expect untouched.cliff.caps[pool] == :boulder(3)
-  untouched.advance_to(180)
+  advance_to(edit untouched, 180)
   expect untouched.cliff.caps[pool] is :gravel
 
   game.pull(:shut)
-  game.advance_to(120)
+  advance_to(edit game, 120)
   expect game.cliff.caps[pool] == :boulder(36) and game.sluice.stored == 512
 
   game.pull(:release)
   rock = game.cliff.rock.sum()
   spill = game.streams().filter(stream => stream.pool != pool).sum(stream => stream.units)
-  game.advance_to(125)
+  advance_to(edit game, 125)
   expect game.flow() == 255 and rock - game.cliff.rock.sum() <= spill
 
-  game.advance_to(135)
+  advance_to(edit game, 135)
   expect game.cliff.caps[pool] == :boulder(18) and game.sluice.stored == 2 and game.flow() == 87
-  game.advance_to(140)
+  advance_to(edit game, 140)
   expect game.cliff.caps[pool] == :boulder(12) and game.sluice.state is :open
-  game.advance_to(155)
+  advance_to(edit game, 155)
   expect game.cliff.caps[pool] == :boulder(3)
-  game.advance_to(160)
+  advance_to(edit game, 160)
   expect game.cliff.caps[pool] is :gravel
 }
 
 test "the trickle follows the climate, and what a flood adds doesn't" {
   var game = new_game(:beck, 1)
-  game.advance_to(950)
+  advance_to(edit game, 950)
   game.pull(:shut)
-  game.advance_to(995)
+  advance_to(edit game, 995)
   expect game.flow() == 21
-  game.advance_to(1000)
+  advance_to(edit game, 1000)
   expect game.supply() == 110 and game.flow() == 27
 
-  game.advance_to(1010)
+  advance_to(edit game, 1010)
   expect game.sluice.stored == 806
   game.pull(:release)
   for flow in [280, 280, 280, 280, 236, 110] {

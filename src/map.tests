@@ -1,8 +1,8 @@
-import ./pilots { Pilot }
 import ./samples {
-  cells_of, color_distance, plain_overhang, plain_rock_mark, sample_count, snapshots, wander,
+  advance_to, cells_of, color_distance, new_game, plain_overhang, plain_rock_mark, sample_count,
+  snapshots, text_of, wander,
 }
-import ./valley { River, Valley }
+import ./valley { River }
 
 // Reads the map back, as the tile that it shows for each spot that's in view.
 fn tiles_on_map(game: Game) -> Map<Spot, Tile> {
@@ -13,8 +13,8 @@ fn tiles_on_map(game: Game) -> Map<Spot, Tile> {
     if not (0 <= top - y < game.valley.rows()) { continue }
 
     for column in 0..width {
-      (left, right) = (cells[2 * column], cells[2 * column + 1])
-      tiles[spot_at(column, top - y)] = Tile { mark: "{left.0}{right.0}", style: left.1 }
+      pair = cells[2 * column..2 * column + 2]
+      tiles[spot_at(column, top - y)] = Tile { mark: text_of(pair), style: pair[0].1 }
     }
   }
 
@@ -75,7 +75,7 @@ test "the map shows each block's true overhang, and each ledge, home and boulder
 }
 
 test "the main current is still marked when it pours over a home" {
-  var game = Game.new(Valley.new(:beck, 1))
+  var game = new_game(:beck, 1)
   while not game.valley.villages[0].homes.has(game.main_ledge().block) {
     expect game.outcome() is none
     game.advance()
@@ -85,11 +85,8 @@ test "the main current is still marked when it pours over a home" {
 }
 
 test "a wall behind the lip shows its overhang before it falls" {
-  var game = Game.new(Valley.new(:beck, 0))
-  while game.year < 2760 {
-    if Pilot.nimble.choose(game) is some(direction) { game.swing(direction) }
-    game.advance()
-  }
+  var game = new_game(:beck, 0)
+  advance_to(edit game, 2760, pilot: :nimble)
 
   wall = spot_at(10, 17)
   mark = marks_on_map(game).get(wall)
@@ -126,7 +123,7 @@ test "the map never scrolls back" {
 }
 
 test "a home flashes red only while it hangs at the limit" {
-  var game = Game.new(Valley.new(each(River.all), 1)), red_turns = 0
+  var game = new_game(each(River.all), 1), red_turns = 0
   while game.outcome() is none {
     for home in game.valley.villages[0].homes {
       if cap_tile(game, home).style == bold(paint.night, paint.alarm) {
@@ -142,7 +139,7 @@ test "a home flashes red only while it hangs at the limit" {
 }
 
 test "the map shows a bed of clay, a bed of sandstone and a pillar of granite" {
-  marks = marks_on_map(Game.new(Valley.new(:beck, 1)))
+  marks = marks_on_map(new_game(:beck, 1))
   expect marks.get(spot_at(each(5..=8), 4)) == "··"
   expect marks.get(spot_at(12, 9)) == "░░"
   expect marks.get(spot_at(9, 11)) == "▓▓"
@@ -205,7 +202,7 @@ test "the rock tints whatever covers it, so no two rocks have the same ground co
 }
 
 test "on the map a trickle is thin and calm, and a flood is white water" {
-  open = Game.new(Valley.new(each(River.all), 1))
+  open = new_game(each(River.all), 1)
   var trickle = copy open
   trickle.pull(:shut)
   var flood = copy trickle
@@ -246,8 +243,8 @@ test "on the banks each rock is far in color from the others, and only the river
 const amber = ink(paint.amber).color
 
 test "a block at the limit has an amber digit, and the one beside it that isn't doesn't" {
-  var game = Game.new(Valley.new(:water, 1))
-  while game.year < 500 { game.advance() }
+  var game = new_game(:water, 1)
+  advance_to(edit game, 500)
 
   tiles = tiles_on_map(game)
   expect tiles.get(spot_at(10, 4)) is some(tile) and tile.mark == "2 " and tile.style.color == amber

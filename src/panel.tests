@@ -1,8 +1,8 @@
 import ./grid { steps_between }
 import ./pilots { Pilot }
 import ./samples {
-  cells_of, plain_overhang, plain_rock_mark, plain_side_digit, sample_count, snapshots,
-  steps_to_rock,
+  advance_to, cells_of, new_game, plain_overhang, plain_rock_mark, plain_side_digit, sample_count,
+  snapshots, snapshots_with_ledge, steps_to_rock, text_of,
 }
 import ./valley { River, Valley, Village }
 
@@ -16,7 +16,7 @@ fn panel_text(game: Game) -> Text { panel_frame(game).text() }
 
 test "the limit on the screen is the one that blocks fall at" {
   (river, limit) = each((River.beck, 1), (River.water, 2), (River.torrent, 3))
-  var game = Game.new(Valley.new(river, 1))
+  var game = new_game(river, 1)
   block = game.main_ledge().block
   expect panel_text(game).contains("Overhang 0, limit {limit}")
 
@@ -32,13 +32,13 @@ test "the limit on the screen is the one that blocks fall at" {
 }
 
 test "the side view has a boulder while the cliff is shielded, and spray while it's being cut" {
-  var game = Game.new(Valley.new(:beck, 1))
-  while game.year < 100 { game.advance() }
+  var game = new_game(:beck, 1)
+  advance_to(edit game, 100)
   shielded = panel_text(game)
   expect shielded.contains("Shielded by rubble") and not shielded.contains("°")
   expect shielded.lines()[5].contains("▄████▄") and shielded.lines()[6].contains("██████")
 
-  while game.year < 200 { game.advance() }
+  advance_to(edit game, 200)
   cutting = panel_text(game)
   expect cutting.contains("Cutting shale") and not cutting.contains("█")
   expect cutting.lines()[4..6].any(line => line.contains("°"))
@@ -46,7 +46,7 @@ test "the side view has a boulder while the cliff is shielded, and spray while i
 }
 
 test "a village shows a warning for a second or more before it falls" {
-  var game = Game.new(Valley.new(each(River.all), 1)), warned_turns = 0
+  var game = new_game(each(River.all), 1), warned_turns = 0
   while game.outcome() is none {
     if panel_text(game).contains("overhang {game.cliff.limit} of") { warned_turns += 1 }
     game.advance()
@@ -56,18 +56,15 @@ test "a village shows a warning for a second or more before it falls" {
 }
 
 test "the panel can be drawn once the lake is reached" {
-  text = panel_text(Pilot.steady.play(Game.new(Valley.new(:beck, 1))))
+  text = panel_text(Pilot.steady.play(new_game(:beck, 1)))
   expect text.contains("Lake in 0 blocks") and text.count("safe for good") == 2
 }
 
 test "the panel shows the ledge's true overhang, props and shield, from the side too" {
   set_time_limit(120s)
   river = each(River.all)
-  for game in snapshots(river, each(0..sample_count)) {
-    ledge = game.main_ledge()
-    if game.cliff.caps[ledge.block] is not :standing { continue }
-
-    text = panel_text(game)
+  for game in snapshots_with_ledge(river, each(0..sample_count)) {
+    (text, ledge) = (panel_text(game), game.main_ledge())
     overhang = plain_overhang(game, ledge.block)
     props = steps_to_rock(game, ledge.block).count(steps => steps <= river.limit)
     expect text.contains("Overhang {overhang}, limit {river.limit}\n")
@@ -130,15 +127,19 @@ fn expect_gauge(text: Str, label: Str, part: Int, whole: Int) {
   expect (filled - 1) * whole < 10 * part <= filled * whole
 }
 
-test "the gauges show the way to the lake, and what's left of the boulder or the next prop" {
+test "a gauge shows the way to the lake" {
   set_time_limit(120s)
   for game in snapshots(each(River.all), each(0..sample_count)) {
-    (text, ledge, rows) = (panel_text(game), game.main_ledge(), game.valley.rows())
     head = game.cliff.caps.find_last_where(cap => cap is not :standing) else panic("it has a mouth")
-    rows_cut = head / 23 + 1
-    expect_gauge(text, "Lake in {rows - rows_cut} block", rows_cut, rows)
-    if game.cliff.caps[ledge.block] is not :standing { continue }
+    (rows, rows_cut) = (game.valley.rows(), head / 23 + 1)
+    expect_gauge(panel_text(game), "Lake in {rows - rows_cut} block", rows_cut, rows)
+  }
+}
 
+test "a gauge shows what's left of the boulder or the next prop" {
+  set_time_limit(120s)
+  for game in snapshots_with_ledge(each(River.all), each(0..sample_count)) {
+    (text, ledge) = (panel_text(game), game.main_ledge())
     if game.cliff.caps[ledge.pool] is :boulder(mass) {
       expect_gauge(text, "Shielded by rubble", mass, 60)
       continue
@@ -190,7 +191,7 @@ fn expect_par(game: Game, par_years: Size, loses: Bool) {
 test "on each river, any par after the ice's year is a warning, and no other is" {
   set_time_limit(120s)
   (river, ice_year) = each((River.beck, 10_000), (River.water, 12_500), (River.torrent, 14_500))
-  game = Game.new(Valley.new(river, 1))
+  game = new_game(river, 1)
   for par_years in 5000..=20_000 by 5 { expect_par(game, par_years, loses: par_years > ice_year) }
 }
 
@@ -209,8 +210,8 @@ test "the panel says that par loses to the ice exactly when par's own keys do" {
 fn key_tile(game: Game, label: Str, places: Size = 1) -> map.Tile {
   for cells in cells_of(panel_frame(game))[18..] {
     for x in 0..cells.size - 2 * places - 1 {
-      if cells[x + 2 * places..].map(cell => "{cell.0}").join("").starts_with(" {label}") {
-        return map.Tile { mark: "{cells[x].0}{cells[x + 1].0}", style: cells[x].1 }
+      if text_of(cells[x + 2 * places..]).starts_with(" {label}") {
+        return map.Tile { mark: text_of(cells[x..x + 2]), style: cells[x].1 }
       }
     }
   }
@@ -219,7 +220,7 @@ fn key_tile(game: Game, label: Str, places: Size = 1) -> map.Tile {
 }
 
 test "the key gives each rock its own mark, in the colors that it has on the banks and in the river" {
-  game = Game.new(Valley.new(each(River.all), 1))
+  game = new_game(each(River.all), 1)
   tiles = Rock.all.map(rock => key_tile(game, rock.name))
   expect tiles.map(tile => tile.mark) == Rock.all.map(rock => "{plain_rock_mark(rock)}")
   expect tiles == Rock.all.map(rock => map.riverbed_tile(rock))

@@ -1,7 +1,7 @@
 import ./game { Direction }
 import ./lip { Ledge }
-import ./samples { cells_of, sample_count, snapshots }
-import ./valley { River, Valley }
+import ./samples { cells_of, new_game, sample_count, snapshots }
+import ./valley { River }
 
 test "the water on the screen is what's poured, and adds up to what the sluice lets through" {
   set_time_limit(120s)
@@ -94,7 +94,7 @@ test "the ice's year is red from 1,000 years before it, and the longest heading 
     (River.torrent, Direction.left, 13_500),
   )
 
-  var game = Game.new(Valley.new(river, u32.max_value()))
+  var game = new_game(river, u32.max_value())
   loop {
     var frame = Frame.new((80, 1))
     draw_heading(edit frame, game)

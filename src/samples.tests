@@ -1,5 +1,5 @@
-// Games for the tests of several modules to look at, and plain ways to measure them. These don't
-// call the code that they're compared with.
+// What the tests of several modules share: games to look at, plain ways to measure them, and ways
+// to read a frame back. The measures don't call the code that they're compared with.
 import random
 import extra/tui { Frame, Style }
 import ./game { Direction, Game }
@@ -16,11 +16,27 @@ pub const sample_count = 12
 // The samples before this one leave the sluice alone.
 pub const first_sluice_sample = 8
 
+pub fn new_game(river: River, number: u32) -> Game { Game.new(Valley.new(river, number)) }
+
+// Lets one turn pass, after any swing that this pilot would make.
+pub fn steer_one_turn(edit game: Game, pilot: Pilot) {
+  if pilot.choose(game) is some(direction) { game.swing(direction) }
+  game.advance()
+}
+
+// Plays on to this year, which the game has to last until.
+pub fn advance_to(edit game: Game, year: Size, pilot: Pilot = :idle) {
+  while game.year < year {
+    expect game.outcome() is none
+    steer_one_turn(edit game, pilot)
+  }
+}
+
 // Plays a sample game to its end, and calls `look` before the first turn and after each one. The
 // player mostly follows the river, but now and then holds a key down for some seconds. It may also
 // pull the sluice's lever at random, and then `look` is called again.
 pub fn wander(river: River, sample: Size, look: fn(Game)) {
-  var game = Game.new(Valley.new(river, u32(sample))), rng = random.new(u32(sample))
+  var game = new_game(river, u32(sample)), rng = random.new(u32(sample))
   look(game)
   while game.outcome() is none {
     if sample >= first_sluice_sample {
@@ -46,6 +62,13 @@ pub fn snapshots(river: River, sample: Size) -> List<Game> {
   })
 
   games
+}
+
+// The last collapse of a game can take the main current's ledge with it.
+pub fn has_ledge(game: Game) -> Bool { game.cliff.caps[game.main_ledge().block] is :standing }
+
+pub fn snapshots_with_ledge(river: River, sample: Size) -> List<Game> {
+  snapshots(river, sample).filter(has_ledge)
 }
 
 // The steps from a block to each spot of soft rock that's left, up to four rows away.
@@ -93,6 +116,8 @@ pub fn cells_of(frame: Frame) -> List<List<(Char, Style)>> {
   frame.runs()
     .map(runs => runs.flat_map(run => run.text.char_list().map(mark => (mark, run.style))))
 }
+
+pub fn text_of(cells: [(Char, Style)]) -> Text { cells.map(((mark, _)) => "{mark}").join("") }
 
 test "each river's samples have a win, a loss, and villages that hang out but are safe or at risk" {
   set_time_limit(120s)

@@ -1,5 +1,7 @@
 import ./cliff { Stream }
-import ./samples { cells_of, plain_rock_mark, sample_count, snapshots, wander }
+import ./samples {
+  cells_of, has_ledge, plain_rock_mark, sample_count, snapshots_with_ledge, text_of, wander,
+}
 import ./valley { River }
 
 fn side_frame(game: Game) -> Frame {
@@ -9,8 +11,8 @@ fn side_frame(game: Game) -> Frame {
 }
 
 // The six columns under the fall, in the two lowest rows.
-fn foot_of_fall(lines: [Str]) -> List<Text> {
-  lines[5..].map(line => line.char_list()[6..12].map(mark => "{mark}").join(""))
+fn foot_of_fall(frame: Frame) -> List<Text> {
+  cells_of(frame)[5..].map(cells => text_of(cells[6..12]))
 }
 
 table plain_boulder(mass: Int) -> List<Text> {
@@ -22,12 +24,11 @@ table plain_boulder(mass: Int) -> List<Text> {
 test "in every turn there's a boulder if the main current lands on one, and otherwise spray" {
   set_time_limit(120s)
   wander(each(River.all), each(0..sample_count), game => {
-    ledge = game.main_ledge()
-    if game.cliff.caps[ledge.block] is not :standing { return }
+    if not has_ledge(game) { return }
 
-    text = side_frame(game).text()
-    foot = foot_of_fall(text.lines())
-    if game.cliff.caps[ledge.pool] is :boulder(mass) {
+    frame = side_frame(game)
+    (text, foot) = (frame.text(), foot_of_fall(frame))
+    if game.cliff.caps[game.main_ledge().pool] is :boulder(mass) {
       expect foot == plain_boulder(mass)
       expect not text.contains("°") and not text.contains("*")
     } else {
@@ -39,10 +40,7 @@ test "in every turn there's a boulder if the main current lands on one, and othe
 
 test "from the side a trickle is thin, and a flood is wide, deep and full of spray" {
   set_time_limit(120s)
-  for game in snapshots(each(River.all), each(0..sample_count)) {
-    ledge = game.main_ledge()
-    if game.cliff.caps[ledge.block] is not :standing { continue }
-
+  for game in snapshots_with_ledge(each(River.all), each(0..sample_count)) {
     (crest, fall_width, splash_width) = match game.sluice.state {
       :shut => ("▁", 1, 3)
       :open => ("▄", 3, 5)
@@ -56,7 +54,7 @@ test "from the side a trickle is thin, and a flood is wide, deep and full of spr
       expect line.char_list()[..10].count(mark => mark != ' ') == fall_width
     }
 
-    if game.cliff.caps[ledge.pool] is not :boulder(_) {
+    if game.cliff.caps[game.main_ledge().pool] is not :boulder(_) {
       expect lines[6].count("*") + lines[6].count("°") == splash_width
     }
   }
@@ -64,12 +62,9 @@ test "from the side a trickle is thin, and a flood is wide, deep and full of spr
 
 test "the layers are rocks that hold the ledge up" {
   set_time_limit(120s)
-  for game in snapshots(each(River.all), each(0..sample_count)) {
-    block = game.main_ledge().block
-    if game.cliff.caps[block] is not :standing { continue }
-
+  for game in snapshots_with_ledge(each(River.all), each(0..sample_count)) {
     // From the side, shale has a line where the map leaves it blank.
-    marks = game.cliff.props(block)
+    marks = game.cliff.props(game.main_ledge().block)
       .map(prop => plain_rock_mark(game.valley.rocks[prop]).replace(" ", "─"))
     for line in side_frame(game).text().lines()[2..] {
       expect marks.any(mark => line.ends_with(mark))
@@ -80,9 +75,7 @@ test "the layers are rocks that hold the ledge up" {
 test "a block of the cap is amber exactly when its digit is the limit" {
   set_time_limit(120s)
   river = each(River.all)
-  for game in snapshots(river, each(0..sample_count)) {
-    if game.cliff.caps[game.main_ledge().block] is not :standing { continue }
-
+  for game in snapshots_with_ledge(river, each(0..sample_count)) {
     cap = cells_of(side_frame(game))[1]
     for x in 11..31 by 4 {
       (mark, style) = cap[x]
