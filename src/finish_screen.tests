@@ -2,6 +2,13 @@ import ./pilots { Pilot }
 import ./samples { cells_of, color_distance, new_game, sample_count, snapshots, steer_one_turn }
 import ./valley { River }
 
+// Where things should be, counted from 0. These don't come from the code that they check.
+const verdict_y = 1
+const picture_x = 1
+const picture_y = 4
+const ages_y = 16
+const praise_y = 20
+
 fn finish_frame(game: Game) -> Frame {
   var frame = Frame.new((80, 24))
   draw(
@@ -91,8 +98,8 @@ test "par and the expert's time are in years, so that a near miss shows" {
 test "par is given alone where there's no expert's time" {
   set_time_limit(120s)
   lines = finish_text(Pilot.steady.play(new_game(:torrent, 242))).lines()
-  expect lines[1] == " The waterfall reached the lake in 13.5 ages (13,550 years)."
-  expect lines[20] == " A swift river! Par is 13,550 years."
+  expect lines[verdict_y] == " The waterfall reached the lake in 13.5 ages (13,550 years)."
+  expect lines[praise_y] == " A swift river! Par is 13,550 years."
 }
 
 // Reads the number of years that follows these words, if they're on the screen.
@@ -174,7 +181,7 @@ test "the picture is the gorge that was carved, in the colors of its ages" {
     for x in 0..72 {
       first = x * game.valley.rows() / 72 * 23
       spots = [first + 2 * y, first + min(2 * y + 1, 22)]
-      (mark, style) = cells[4 + y][1 + x]
+      (mark, style) = cells[picture_y + y][picture_x + x]
       if spots.any(spot => homes.has(spot) and game.cliff.caps[spot] is not :standing) {
         expect mark == 'X'
         continue
@@ -196,7 +203,7 @@ test "each age's number has its color, and is under the furthest row that fell i
   set_time_limit(120s)
   game = finished_sample(each(River.all), each(0..sample_count))
   frame = finish_frame(game)
-  line = frame.text().lines()[16]
+  line = frame.text().lines()[ages_y]
   labels = line.trim_prefix(" age").words().list()
   expect labels.size * 2 > game.age()
 
@@ -204,8 +211,8 @@ test "each age's number has its color, and is under the furthest row that fell i
     age = (label.to_int() else panic("it isn't a number")) - 1
     x = ("{line} ".find_bytes(" {label} ") else panic("it's in the line")) + 1
     rows = game.falls.filter(fall => fall.year / 1000 == age).map(fall => fall.block / 23)
-    expect rows.max() == (x - 1) * game.valley.rows() / 72
-    expect cells_of(frame)[16][x].1 == bold(age_colors[age % 20])
+    expect rows.max() == (x - picture_x) * game.valley.rows() / 72
+    expect cells_of(frame)[ages_y][x].1 == bold(age_colors[age % 20])
   }
 }
 

@@ -1,10 +1,21 @@
-import ./grid { steps_between }
+import ./grid { steps_between, width }
 import ./pilots { Pilot }
 import ./samples {
   advance_to, cells_of, new_game, plain_overhang, plain_rock_mark, plain_side_digit, sample_count,
   snapshots, snapshots_with_ledge, steps_to_rock, text_of,
 }
 import ./valley { River, Valley, Village }
+
+// Where things should be in the panel, counted from 0. The side view is at its top.
+const cap_row = 1
+const floor_row = 6
+const sluice_row = 10
+const store_row = 11
+const par_row = 13
+const first_village_row = 14
+const first_key_row = 18
+const status_column = 15
+const gauge_column = 21
 
 fn panel_frame(game: Game, par_years: Size = 10_000) -> Frame {
   var frame = Frame.new((columns, 21))
@@ -36,13 +47,14 @@ test "the side view has a boulder while the cliff is shielded, and spray while i
   advance_to(edit game, 100)
   shielded = panel_text(game)
   expect shielded.contains("Shielded by rubble") and not shielded.contains("°")
-  expect shielded.lines()[5].contains("▄████▄") and shielded.lines()[6].contains("██████")
+  expect shielded.lines()[floor_row - 1].contains("▄████▄")
+  expect shielded.lines()[floor_row].contains("██████")
 
   advance_to(edit game, 200)
   cutting = panel_text(game)
   expect cutting.contains("Cutting shale") and not cutting.contains("█")
-  expect cutting.lines()[4..6].any(line => line.contains("°"))
-  expect cutting.lines()[6].contains("*°*°*")
+  expect cutting.lines()[floor_row - 2..floor_row].any(line => line.contains("°"))
+  expect cutting.lines()[floor_row].contains("*°*°*")
 }
 
 test "a village shows a warning for a second or more before it falls" {
@@ -75,7 +87,7 @@ test "the panel shows the ledge's true overhang, props and shield, from the side
     expect text.contains("Cutting") == not is_shielded
 
     cap = List.filled_by(5, at => "▏{plain_side_digit(game, at)}  ").join("")
-    expect text.lines()[1].ends_with("{cap}▏")
+    expect text.lines()[cap_row].ends_with("{cap}▏")
   }
 }
 
@@ -114,7 +126,8 @@ test "a village's overhang is red at the limit, and amber before that" {
       if not status.starts_with("overhang") { continue }
 
       is_at_limit = status == "overhang {river.limit} of {river.limit}"
-      expect cells[14 + at][15] == ('o', bold(if is_at_limit { paint.alarm } else { paint.amber }))
+      color = if is_at_limit { paint.alarm } else { paint.amber }
+      expect cells[first_village_row + at][status_column] == ('o', bold(color))
     }
   }
 }
@@ -131,7 +144,7 @@ test "a gauge shows the way to the lake" {
   set_time_limit(120s)
   for game in snapshots(each(River.all), each(0..sample_count)) {
     head = game.cliff.caps.find_last_where(cap => cap is not :standing) else panic("it has a mouth")
-    (rows, rows_cut) = (game.valley.rows(), head / 23 + 1)
+    (rows, rows_cut) = (game.valley.rows(), head / width + 1)
     expect_gauge(panel_text(game), "Lake in {rows - rows_cut} block", rows_cut, rows)
   }
 }
@@ -161,7 +174,7 @@ test "the panel gives the sluice's state and its store, which are red while it's
   for game in snapshots(river, each(0..sample_count)) {
     (text, cells, stored) = (panel_text(game), cells_of(panel_frame(game)), game.sluice.stored)
     is_warned = game.sluice.state is :shut and stored * 100 >= capacity * 75
-    expect text.lines()[10] == match game.sluice.state {
+    expect text.lines()[sluice_row] == match game.sluice.state {
       :open => "Sluice open"
       :shut => if is_warned { "Sluice shut, and nearly full" } else { "Sluice shut" }
       :flood => "Sluice in flood"
@@ -173,7 +186,7 @@ test "the panel gives the sluice's state and its store, which are red while it's
       stored,
       capacity,
     )
-    for (_, style) in [cells[10][0], cells[11][0], cells[11][21]] {
+    for (_, style) in [cells[sluice_row][0], cells[store_row][0], cells[store_row][gauge_column]] {
       expect (style.color == ink(paint.alarm).color) == is_warned
     }
   }
@@ -182,8 +195,8 @@ test "the panel gives the sluice's state and its store, which are red while it's
 fn expect_par(game: Game, par_years: Size, loses: Bool) {
   (frame, par) = (panel_frame(game, par_years), par_years.with_commas())
   line = if loses { "Par {par} loses to the ice" } else { "Par is {par} years" }
-  expect frame.text().lines()[13] == line
-  for (_, style) in cells_of(frame)[13][..line.size] {
+  expect frame.text().lines()[par_row] == line
+  for (_, style) in cells_of(frame)[par_row][..line.size] {
     expect style == if loses { bold(paint.alarm) } else { ink(paint.chalk) }
   }
 }
@@ -208,7 +221,7 @@ test "the panel says that par loses to the ice exactly when par's own keys do" {
 
 // The tile that the key shows this many places before this label.
 fn key_tile(game: Game, label: Str, places: Size = 1) -> map.Tile {
-  for cells in cells_of(panel_frame(game))[18..] {
+  for cells in cells_of(panel_frame(game))[first_key_row..] {
     for x in 0..cells.size - 2 * places - 1 {
       if text_of(cells[x + 2 * places..]).starts_with(" {label}") {
         return map.Tile { mark: text_of(cells[x..x + 2]), style: cells[x].1 }

@@ -3,6 +3,12 @@ import ./lip { Ledge }
 import ./samples { cells_of, new_game, sample_count, snapshots }
 import ./valley { River }
 
+// Where things should be in a terminal of 80 by 24, counted from 0.
+const heading_y = 0
+const bars_y = 21
+const sum_y = 22
+const ice_x = 66
+
 test "the water on the screen is what's poured, and adds up to what the sluice lets through" {
   set_time_limit(120s)
   (river, flows) = each(
@@ -16,7 +22,7 @@ test "the water on the screen is what's poured, and adds up to what the sluice l
     draw(edit frame, game, par_years: 10_000)
     text = frame.text()
     lines = text.lines()
-    (_, supply) = flows.first_where(((climate, _)) => lines[0].contains("({climate})"))
+    (_, supply) = flows.first_where(((climate, _)) => lines[heading_y].contains("({climate})"))
       else panic("no climate is shown")
     stored = game.sluice.stored
     flow = match game.sluice.state {
@@ -28,11 +34,11 @@ test "the water on the screen is what's poured, and adds up to what the sluice l
     units = game.streams().map(stream => stream.units)
     expect units.sum() == flow
     expect game.sluice.state is :shut or units.all(share => share > 0)
-    expect lines[22]
+    expect lines[sum_y]
       == " Water {units.map(share => "{share}").join("+")} = {flow}, the river's flow"
 
     // Each ledge has a bar under its column, and the main current's is the tallest.
-    bar_marks = copy lines[21].char_list()[..map.columns]
+    bar_marks = copy lines[bars_y].char_list()[..map.columns]
     main_bar = bar_marks[2 * column_of(game.main_ledge().block)]
     for column in 0..23 {
       has_ledge = game.ledges.any(ledge => column_of(ledge.block) == column)
@@ -45,13 +51,15 @@ test "the water on the screen is what's poured, and adds up to what the sluice l
 
 test "every terminal has the same 20 lines of the map, and a taller one adds more upstream" {
   set_time_limit(120s)
+  (map_columns, map_rows) = (46, 20)
   for game in snapshots(each(River.all), 0) {
-    var picture = Frame.new((46, 20))
+    var picture = Frame.new((map_columns, map_rows))
     map.draw(edit picture, game)
     for rows in [24, 25, 40] {
       var frame = Frame.new((80, rows))
       draw(edit frame, game, par_years: 10_000)
-      expect cells_of(frame)[rows - 23..rows - 3].map(cells => copy cells[..46])
+      above_bars = copy cells_of(frame)[..bars_y + rows - 24]
+      expect above_bars.last_items(map_rows).map(cells => copy cells[..map_columns])
         == cells_of(picture)
     }
   }
@@ -98,7 +106,7 @@ test "the ice's year is red from 1,000 years before it, and the longest heading 
   loop {
     var frame = Frame.new((80, 1))
     draw_heading(edit frame, game)
-    for (_, style) in cells_of(frame)[0][66..79] {
+    for (_, style) in cells_of(frame)[heading_y][ice_x..ice_x + "ice in 10,000".size] {
       expect (style.color == ink(paint.alarm).color) == (game.year >= warning_year)
     }
 

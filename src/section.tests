@@ -4,6 +4,13 @@ import ./samples {
 }
 import ./valley { River }
 
+// Where things should be, counted from 0. These don't come from the code that they check.
+const crest_y = 0
+const cap_y = 1
+const floor_y = 6
+const edge_x = 10
+const boulder_x = 6
+
 fn side_frame(game: Game) -> Frame {
   var frame = Frame.new((columns, rows))
   draw(edit frame, game)
@@ -12,7 +19,7 @@ fn side_frame(game: Game) -> Frame {
 
 // The six columns under the fall, in the two lowest rows.
 fn foot_of_fall(frame: Frame) -> List<Text> {
-  cells_of(frame)[5..].map(cells => text_of(cells[6..12]))
+  cells_of(frame)[floor_y - 1..].map(cells => text_of(cells[boulder_x..boulder_x + 6]))
 }
 
 table plain_boulder(mass: Int) -> List<Text> {
@@ -49,13 +56,13 @@ test "from the side a trickle is thin, and a flood is wide, deep and full of spr
 
     text = side_frame(game).text()
     lines = text.lines()
-    expect lines[0].ends_with(crest.repeat(22))
-    for line in lines[1..5] {
-      expect line.char_list()[..10].count(mark => mark != ' ') == fall_width
+    expect lines[crest_y].ends_with(crest.repeat(22))
+    for line in lines[cap_y..floor_y - 1] {
+      expect line.char_list()[..edge_x].count(mark => mark != ' ') == fall_width
     }
 
     if game.cliff.caps[game.main_ledge().pool] is not :boulder(_) {
-      expect lines[6].count("*") + lines[6].count("°") == splash_width
+      expect lines[floor_y].count("*") + lines[floor_y].count("°") == splash_width
     }
   }
 }
@@ -66,7 +73,7 @@ test "the layers are rocks that hold the ledge up" {
     // From the side, shale has a line where the map leaves it blank.
     marks = game.cliff.props(game.main_ledge().block)
       .map(prop => plain_rock_mark(game.valley.rocks[prop]).replace(" ", "─"))
-    for line in side_frame(game).text().lines()[2..] {
+    for line in side_frame(game).text().lines()[cap_y + 1..] {
       expect marks.any(mark => line.ends_with(mark))
     }
   }
@@ -76,8 +83,8 @@ test "a block of the cap is amber exactly when its digit is the limit" {
   set_time_limit(120s)
   river = each(River.all)
   for game in snapshots_with_ledge(river, each(0..sample_count)) {
-    cap = cells_of(side_frame(game))[1]
-    for x in 11..31 by 4 {
+    cap = cells_of(side_frame(game))[cap_y]
+    for x in edge_x + 1..31 by 4 {
       (mark, style) = cap[x]
       expect (style.background == ink(paint.amber).color) == ("{mark}" == "{river.limit}")
     }
@@ -96,5 +103,5 @@ test "a block behind the ledge that has fallen has no digit, and one beyond it h
 
   var frame = Frame.new((columns, rows))
   draw_cap(edit frame, cliff, ledge)
-  expect frame.text().lines()[1].trim() == "▏1  ▏   ▏1  ▏   ▏   ▏"
+  expect frame.text().lines()[cap_y].trim() == "▏1  ▏   ▏1  ▏   ▏   ▏"
 }
