@@ -70,29 +70,25 @@ test "a loss names the village that fell, when that isn't the first" {
   expect not text.contains("Every village stands") and not text.contains("Par is")
 }
 
-test "a win is measured against par and the expert" {
-  dealt = Deal.new(:beck, 1)
-  expert = dealt.expert_years else panic("the expert wins this valley")
-  expect praise(expert, dealt) == "A river of legend!"
-  expect praise(each(expert + 5, dealt.par_years), dealt) == "A swift river!"
-  expect praise(dealt.par_years + 5, dealt) == "A patient river."
-
-  text = finish_text(Pilot.steady.play(Game.new(dealt.valley)))
-  expect text.contains("A swift river! Par is 7,400 years, and an expert takes 5,730 years.")
-}
-
 fn standing_text(years: Size, dealt: Deal) -> Text {
   var frame = Frame.new((80, 1))
   draw_standing(edit frame, years, dealt, 0)
   frame.text().trim()
 }
 
-test "par and the expert's time are in years, so that a near miss shows" {
-  (years, words) =
-    each((5730, "A river of legend!"), (7400, "A swift river!"), (7405, "A patient river."))
+test "a win is measured against par and the expert, in years, so that a near miss shows" {
+  dealt = Deal.new(:beck, 1)
+  times = "Par is 7,400 years, and an expert takes 5,730 years."
+  for (years, words) in [
+    (5730, "A river of legend!"),
+    (5735, "A swift river!"),
+    (7400, "A swift river!"),
+    (7405, "A patient river."),
+  ] {
+    expect standing_text(years, dealt) == "{words} {times}"
+  }
 
-  expect standing_text(years, Deal.new(:beck, 1))
-    == "{words} Par is 7,400 years, and an expert takes 5,730 years."
+  expect finish_text(Pilot.steady.play(Game.new(dealt.valley))).contains("A swift river! {times}")
 }
 
 test "par is given alone where there's no expert's time" {

@@ -25,9 +25,13 @@ fn marks_on_map(game: Game) -> Map<Spot, Text> {
   Map.of_pairs(tiles_on_map(game).map((spot, tile) => (spot, tile.mark)))
 }
 
-fn expect_true_block(game: Game, spot: Spot, mark: Str) {
+const amber = ink(paint.amber).color
+
+fn expect_true_block(game: Game, spot: Spot, tile: Tile) {
+  (mark, style) = (tile.mark, tile.style)
   overhang = plain_overhang(game, spot)
   expect overhang <= game.valley.river.limit
+  is_at_limit = overhang == game.valley.river.limit
 
   // Whatever else a block is, it shows that water pours over it, and that it's a home.
   is_main = spot == game.main_ledge().block
@@ -38,18 +42,20 @@ fn expect_true_block(game: Game, spot: Spot, mark: Str) {
   expect mark.starts_with("⌂") == (owner is not none)
 
   if owner is some(village) {
-    if is_main or has_spill { return }
-
     is_calm = overhang == 0 or game.has_passed(village)
-    expect mark == if is_calm { "⌂⌂" } else { "⌂{overhang}" }
+    is_red = is_at_limit and game.year % 30 < 15
+    ground = if is_calm { paint.thatch } else if is_red { paint.alarm } else { paint.amber }
+    expect style == bold(paint.night, ground)
+    expect is_main or has_spill or mark == if is_calm { "⌂⌂" } else { "⌂{overhang}" }
   } else if is_main {
-    expect mark == "▼▼"
+    expect mark == "▼▼" and style == bold(paint.lake_blue, paint.foam)
   } else if has_spill {
-    expect mark == "{overhang}▾"
+    expect mark == "{overhang}▾" and style == bold(paint.night, paint.spray)
   } else if overhang > 0 and not game.is_held_for_good(spot) {
-    expect mark == "{overhang} "
+    expect mark == "{overhang} " and style.background != amber
+    expect style.color == if is_at_limit { amber } else { ink(paint.chalk).color }
   } else {
-    expect is_scenery(mark)
+    expect is_scenery(mark) and style.color != amber and style.background != amber
   }
 }
 
@@ -57,21 +63,30 @@ fn is_scenery(mark: Str) -> Bool {
   not mark.char_list().any(sign => sign is '0'..='9' | '⌂' | '▼' | '▾' | '(' | '●' | '•')
 }
 
-test "the map shows each block's true overhang, and each ledge, home and boulder" {
+test "the map shows each block's true overhang and color, and each ledge, home and boulder" {
   set_time_limit(120s)
   for game in snapshots(each(River.all), each(0..sample_count)) {
-    marks = marks_on_map(game)
-    expect game.ledges.all(ledge => marks.has(ledge.block) and marks.has(ledge.pool))
+    tiles = tiles_on_map(game)
+    expect game.ledges.all(ledge => tiles.has(ledge.block) and tiles.has(ledge.pool))
 
-    for spot, mark in marks {
+    for spot, tile in tiles {
       match game.cliff.caps[spot] {
-        :standing => expect_true_block(game, spot, mark)
-        :boulder(mass) => expect mark
+        :standing => expect_true_block(game, spot, tile)
+        :boulder(mass) => expect tile.mark
           == if mass > 40 { "()" } else if mass > 20 { "● " } else { "• " }
-        :gravel | :mouth => expect is_scenery(mark)
+        :gravel | :mouth => expect is_scenery(tile.mark)
       }
     }
   }
+}
+
+test "a block at the limit has an amber digit, and the one beside it that isn't doesn't" {
+  var game = new_game(:water, 1)
+  advance_to(edit game, 500)
+
+  tiles = tiles_on_map(game)
+  expect tiles.get(spot_at(10, 4)) is some(tile) and tile.mark == "2 " and tile.style.color == amber
+  expect tiles.get(spot_at(9, 4)) is some(tile) and tile.mark == "1 " and tile.style.color != amber
 }
 
 test "the main current is still marked when it pours over a home" {
@@ -238,46 +253,4 @@ test "on the banks each rock is far in color from the others, and only the river
   (bank, river) = (seen_color(bank_tile(rock)), seen_color(riverbed_tile(rock)))
   expect bank.blue < max(bank.red, bank.green) and river.blue > max(river.red, river.green)
   expect bank_tile(rock).style.color == riverbed_tile(rock).style.color
-}
-
-const amber = ink(paint.amber).color
-
-test "a block at the limit has an amber digit, and the one beside it that isn't doesn't" {
-  var game = new_game(:water, 1)
-  advance_to(edit game, 500)
-
-  tiles = tiles_on_map(game)
-  expect tiles.get(spot_at(10, 4)) is some(tile) and tile.mark == "2 " and tile.style.color == amber
-  expect tiles.get(spot_at(9, 4)) is some(tile) and tile.mark == "1 " and tile.style.color != amber
-}
-
-fn expect_true_colors(game: Game, spot: Spot, style: Style) {
-  overhang = plain_overhang(game, spot)
-  is_at_limit = overhang == game.valley.river.limit
-  if game.valley.villages.first_where(village => village.homes.has(spot)) is some(village) {
-    is_calm = overhang == 0 or game.has_passed(village)
-    is_red = not is_calm and is_at_limit and game.year % 30 < 15
-    expect style == bold(
-      paint.night,
-      if is_calm { paint.thatch } else if is_red { paint.alarm } else { paint.amber },
-    )
-  } else if spot == game.main_ledge().block {
-    expect style == bold(paint.lake_blue, paint.foam)
-  } else if game.ledges.any(ledge => ledge.block == spot) {
-    expect style == bold(paint.night, paint.spray)
-  } else if overhang > 0 and not game.is_held_for_good(spot) {
-    expect style.color == if is_at_limit { amber } else { ink(paint.chalk).color }
-    expect style.background != amber
-  } else {
-    expect style.color != amber and style.background != amber
-  }
-}
-
-test "a hanging block's digit is amber exactly at the limit, and ledges and homes keep their colors" {
-  set_time_limit(120s)
-  for game in snapshots(each(River.all), each(0..sample_count)) {
-    for spot, tile in tiles_on_map(game) {
-      if game.cliff.caps[spot] is :standing { expect_true_colors(game, spot, tile.style) }
-    }
-  }
 }
