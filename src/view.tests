@@ -1,39 +1,7 @@
-// A Session runs the view with no terminal.
 import ./grid { column_of }
 import ./pilots { Pilot }
-import ./samples { cells_of }
-
-const left = "\x1b[D"
-const right = "\x1b[C"
-const up = "\x1b[A"
-const down = "\x1b[B"
-
-type Player { app: App, session: ui.Session }
-
-fn Player.new(size: (Int, Int) = (80, 24)) -> Player {
-  var player = Player { app: App.new(1), session: ui.Session.new(size) }
-  player.app.start(:beck)
-  _ = player.look()
-  player
-}
-
-fn Player.render(edit self) -> Frame {
-  @session.render((edit provider) => with ui.View = edit provider { show(edit @app) })
-}
-
-fn Player.look(edit self) -> Text { @render().text() }
-
-fn Player.press(edit self, keys: Str) -> Text {
-  @session.send_keys(keys)
-  @look()
-}
-
-fn Player.wait(edit self, turns: Int) {
-  for _ in 0..turns {
-    @session.advance(100ms)
-    _ = @look()
-  }
-}
+import ./samples { text_of }
+import ./view_tests/player { Player, bottom_line, down, expect_sluice, left, right, started, up }
 
 test "arrows and letters swing the main current, and the water adds up on the screen" {
   var player = Player.new()
@@ -61,7 +29,7 @@ test "nothing moves during a pause" {
 }
 
 test "the game waits while the terminal is too small, and can still be quit" {
-  var player = Player.new(each((79, 24), (80, 23), (1, 1)))
+  var player = Player.new(size: each((79, 24), (80, 23), (1, 1)))
   player.wait(5)
   expect player.app.game.year == 0
 
@@ -76,7 +44,7 @@ test "the game waits while the terminal is too small, and can still be quit" {
 }
 
 test "q stops quitting as soon as the terminal is large enough for the game to go on" {
-  var player = Player.new((79, 24))
+  var player = Player.new(size: (79, 24))
   player.session.resize((80, 24))
   _ = player.press("q")
   expect not player.session.has_quit()
@@ -86,7 +54,7 @@ test "q does nothing in a running game, and the bottom line says to pause first"
   var player = Player.new()
   before = player.look()
   expect player.press("qqQ") == before and not player.session.has_quit()
-  expect before.lines()[23]
+  expect before.lines()[bottom_line]
     == " ← → swing the current   ↑ shut the sluice   ↓ flood   space pause or quit"
 
   player.wait(1)
@@ -123,17 +91,8 @@ test "q neither quits nor changes the two seconds of the last collapse, and then
   )
 
   var player = Player.new()
-  while player.app.phase is :playing {
-    if pilot.choose(player.app.game) is some(direction) { player.app.swing(direction) }
-    for _ in 0..3 { player.app.advance() }
-  }
-
-  for _ in 0..20 {
-    expect player.press("qQ").contains(banner) and not player.session.has_quit()
-    player.wait(1)
-  }
-
-  expect player.look().contains(verdict)
+  player.skip_to_end(pilot)
+  expect player.sit_through(banner).contains(verdict)
   _ = player.press(each("q", "Q"))
   expect player.session.has_quit()
 }
@@ -145,7 +104,7 @@ test "no single key but Ctrl-C quits or replaces a running game, however often i
 
   ascii = List.filled_by(128, byte => "{Char(u8(byte))}").filter(key => key != "\x03")
   for key in ascii + [left, right, up, down] {
-    var player = Player { app: running.app, session: ui.Session.new((80, 24)) }
+    var player = Player.new(running.app)
     for keys in [key, key, key.repeat(4)] {
       _ = player.press(keys)
       expect player.app.phase is :playing | :paused and not player.session.has_quit()
@@ -156,54 +115,50 @@ test "no single key but Ctrl-C quits or replaces a running game, however often i
 
 test "the last collapse is shown for two seconds, and then the gorge" {
   var player = Player.new()
-  while player.app.phase is :playing { player.app.advance() }
-  expect player.press("r ").contains("A village has fallen!")
-  player.wait(19)
-  expect player.look().contains("A village has fallen!")
-  player.wait(1)
-  expect player.look().contains("Gorsey fell into the gorge")
+  player.skip_to_end()
+  expect player.sit_through("A village has fallen!").contains("Gorsey fell into the gorge")
   expect player.press("r").contains("valley 1 ") and player.app.game.year == 0
+}
+
+// Types this pilot's keys, one in three turns, until the game ends. Returns all that it typed.
+fn type_as(edit player: Player, pilot: Pilot) -> Text {
+  var typed = ""
+  while player.app.phase is :playing {
+    if player.app.game.year % (3 * 5) == 0 and pilot.next_key(player.app.game) is some(key) {
+      bytes = match key {
+        :swing(:left) => left
+        :swing(:right) => right
+        :pull(:shut) => up
+        :pull(:release) => down
+      }
+
+      _ = player.press(bytes)
+      typed.add(bytes)
+    }
+
+    player.wait(1)
+  }
+
+  typed
 }
 
 test "keys pressed at a person's pace win a dealt valley in par time" {
   set_time_limit(120s)
-  var player = Player.new(), turn = 0
-  while player.app.phase is :playing {
-    if turn % 3 == 0 and Pilot.steady.choose(player.app.game) is some(direction) {
-      _ = player.press(if direction is :left { left } else { right })
-    }
+  var player = Player.new()
+  typed = type_as(edit player, :steady)
+  expect not typed.contains(up) and player.app.game.year == player.app.deal.par_years
 
-    player.wait(1)
-    turn += 1
-  }
-
-  expect player.app.game.year == player.app.deal.par_years
-  expect player.look().contains("The lake breaks through!")
-  player.wait(20)
-  expect player.look().contains("reached the lake in 7.4 ages")
-  expect player.look().contains("Every village stands.")
+  finish = player.sit_through("The lake breaks through!")
+  expect finish.contains("reached the lake in 7.4 ages")
+  expect finish.contains("Every village stands.")
 }
 
 test "one key in three turns, with the sluice's among them, wins in the expert's time" {
   set_time_limit(120s)
-  var player = Player.new(), floods = 0
-  while player.app.phase is :playing {
-    key = Pilot.thrifty.next_key(player.app.game)
-    if key is some(:pull(:release)) { floods += 1 }
-    _ = player.press(match key {
-      some(:swing(:left)) => left
-      some(:swing(:right)) => right
-      some(:pull(:shut)) => up
-      some(:pull(:release)) => down
-      none => ""
-    })
-
-    player.wait(3)
-  }
-
-  expect floods > 0 and player.app.deal.expert_years == player.app.game.year
-  player.wait(20)
-  expect player.look().contains("A river of legend!")
+  var player = Player.new()
+  typed = type_as(edit player, :thrifty)
+  expect typed.contains(down) and player.app.deal.expert_years == player.app.game.year
+  expect player.sit_through("The lake breaks through!").contains("A river of legend!")
 }
 
 test "a game can only be abandoned from a pause" {
@@ -236,20 +191,9 @@ test "the menu starts any river from year 0, however long its demo has run" {
 
 test "a valley that's passed over on one river is still dealt on another" {
   set_time_limit(120s)
-  var player = Player { app: App.new(190), session: ui.Session.new((80, 24)) }
-  _ = player.look()
+  var player = Player.new(App.new(190))
   expect player.press("3").contains("The Old Thunder, valley 191 ")
   expect player.press(" m1").contains("Alder Beck, valley 190 ")
-}
-
-fn Player.wait_for_year(edit self, year: Size) -> Text {
-  @wait((year - @app.game.year) / 5)
-  @look()
-}
-
-fn expect_sluice(screen: Str, state: Str, store: Str, water: Str) {
-  expect screen.contains("Sluice {state}\n") and screen.contains("Store {store} ")
-  expect screen.contains("{water}, the river's flow")
 }
 
 test "the sluice holds the river back, and then floods until it's empty" {
@@ -344,28 +288,24 @@ test "the sluice's keys do nothing in a pause or the menu, then or later" {
 }
 
 test "the sluice's keys do nothing once the game is over, or while the terminal is too small" {
-  var player = Player.new((79, 24))
+  var player = Player.new(size: (79, 24))
   _ = player.press(up)
   player.session.resize((80, 24))
   expect player.look().contains("Sluice open")
 
-  while player.app.phase is :playing { player.app.advance() }
+  player.skip_to_end()
   expect player.press(up).contains("Sluice open")
-  player.wait(20)
+  _ = player.sit_through("A village has fallen!")
   expect player.press(up + "r").contains("Sluice open")
 }
 
-test "the menu teaches the sluice" {
+test "the menu has room for all of its lessons, and lists its keys" {
   var player = Player.new()
-  menu = player.press(" m")
-  expect menu.contains("↑ shuts the sluice, to store the water that a boulder wastes.\n")
-  expect menu.contains("↓ lets it all go in a flood. A full store bursts by itself.\n")
-  expect menu.lines()[23].ends_with("↑ ↓ the sluice   q quit")
-}
+  lines = player.press(" m").lines()
+  expect lines[bottom_line].ends_with("↑ ↓ the sluice   q quit")
 
-test "the menu says to hurry, and has room for all of its lessons" {
-  var player = Player.new()
-  expect player.press(" m").lines()[8..19].map(line => line.trim()) == [
+  // These are all the lines between the title and the rivers.
+  expect lines[8..19].map(line => line.trim()) == [
     "",
     "Undercut  Water wears away the soft rock that props up the hard cap.",
     "A block falls when it hangs out past the overhang limit.",
@@ -393,50 +333,23 @@ test "par is shown from year 0 to the last collapse, and in a pause" {
   expect player.look().contains("Par is 7,400 years\n") and player.app.game.year == 2225
 }
 
-fn Player.in_valley(river: River, number: u32) -> Player {
-  var player = Player { app: App.new(number), session: ui.Session.new((80, 24)) }
-  player.app.start(river)
-  _ = player.look()
-  player
-}
-
-// Presses the key once in every year that's shown before this one.
-fn Player.hold_until(edit self, key: Str, year: Size) {
-  while @app.game.year < year {
-    expect @app.phase is :playing
-    _ = @press(key)
-    @wait(1)
-  }
-}
-
-// Checks that nothing changes for the two seconds of this banner, and returns the finish.
-fn Player.sit_through(edit self, banner: Str) -> Text {
-  last_map = @look()
-  expect last_map.lines()[23] == " {banner}"
-  for _ in 0..20 {
-    expect @press("qQrnm " + left + right + up + down) == last_map and not @session.has_quit()
-    @wait(1)
-  }
-
-  @look()
-}
-
-fn Player.is_warned_of_ice(edit self) -> Bool {
-  x = @look().lines()[0].find_bytes("ice in 10,000") else panic("the ice's year isn't shown")
-  cells_of(@render())[0][x].1.color == ink(paint.alarm).color
+fn is_warned_of_ice(edit player: Player) -> Bool {
+  heading = player.cells()[0]
+  x = text_of(heading).find_bytes("ice in 10,000") else panic("the ice's year isn't shown")
+  heading[x].1.color == ink(paint.alarm).color
 }
 
 test "holding one key brings a warning and then the ice, and r starts again" {
   set_time_limit(120s)
-  var player = Player.in_valley(:beck, 3)
+  var player = Player.new(started(:beck, 3))
   player.hold_until(left, 8995)
-  expect not player.is_warned_of_ice()
+  expect not is_warned_of_ice(edit player)
   player.hold_until(left, 9000)
-  expect player.is_warned_of_ice()
-  expect player.press(" ").contains("Paused") and player.is_warned_of_ice()
+  expect is_warned_of_ice(edit player)
+  expect player.press(" ").contains("Paused") and is_warned_of_ice(edit player)
   _ = player.press(" ")
   player.hold_until(left, 10_000)
-  expect player.look().contains("year 10,000") and player.is_warned_of_ice()
+  expect player.look().contains("year 10,000") and is_warned_of_ice(edit player)
 
   finish = player.sit_through("The ice has come back!")
   expect finish.lines()[1] == " The ice came back after 10.0 ages (10,000 years)."
@@ -444,15 +357,15 @@ test "holding one key brings a warning and then the ice, and r starts again" {
   expect finish.contains("85 blocks fell: 76 ground to gravel, and 9 still lying in the gorge.")
   expect finish.contains("█") and not finish.contains("X")
   expect not finish.contains("river") and not finish.contains("Par is")
-  expect finish.lines()[23] == " r try again   n next valley   m menu   q quit"
+  expect finish.lines()[bottom_line] == " r try again   n next valley   m menu   q quit"
 
   expect player.press("r").contains("year 0") and player.app.phase is :playing
-  expect not player.is_warned_of_ice()
+  expect not is_warned_of_ice(edit player)
 }
 
 test "the ice leaves the water in a shut sluice" {
   set_time_limit(120s)
-  var player = Player.in_valley(:beck, 3)
+  var player = Player.new(started(:beck, 3))
   player.hold_until(left, 9900)
   _ = player.press(up)
   player.hold_until(left, 10_000)
@@ -470,7 +383,7 @@ test "the ice comes later on the longer rivers" {
     (River.torrent, 14_500, "14.5 ages (14,500 years)", 9),
   )
 
-  var player = Player.in_valley(river, 1)
+  var player = Player.new(started(river, 1))
   player.hold_until(right, year)
   finish = player.sit_through("The ice has come back!")
   expect finish.contains("The ice came back after {time}.")
@@ -503,7 +416,7 @@ test "being one block short in the ice's year is a loss" {
 
 test "a village that falls in the ice's year is what the game is lost by" {
   set_time_limit(120s)
-  var player = Player.in_valley(:beck, 6)
+  var player = Player.new(started(:beck, 6))
   player.hold_until(right, 6500)
   player.hold_until(left, 8100)
   _ = player.press(up)
@@ -515,13 +428,11 @@ test "a village that falls in the ice's year is what the game is lost by" {
 }
 
 // The digit on each of the side view's five blocks, and whether that block is amber.
-fn Player.side_blocks(edit self) -> (Text, List<Bool>) {
-  cap = cells_of(@render())[2]
-  blocks = List.filled_by(5, at => cap[59 + 4 * at])
-  (
-    blocks.map(((mark, _)) => "{mark}").join(""),
-    blocks.map(((_, style)) => style.background == ink(paint.amber).color),
-  )
+fn side_blocks(edit player: Player) -> (Text, List<Bool>) {
+  (cap_line, first_digit_column, block_columns) = (2, 59, 4)
+  cap = player.cells()[cap_line]
+  blocks = List.filled_by(5, at => cap[first_digit_column + block_columns * at])
+  (text_of(blocks), blocks.map(((_, style)) => style.background == ink(paint.amber).color))
 }
 
 test "from the side, a block behind the ledge can hang out as far as the ledge does" {
@@ -532,23 +443,24 @@ test "from the side, a block behind the ledge can hang out as far as the ledge d
     (River.beck, 1900, "11   ", 2),
   )
 
-  var player = Player.in_valley(river, 1)
+  var player = Player.new(started(river, 1))
   _ = player.wait_for_year(year)
-  expect player.side_blocks() == (digits, List.filled_by(5, at => at < amber_count))
+  expect side_blocks(edit player) == (digits, List.filled_by(5, at => at < amber_count))
 }
 
 test "from the side, there's no digit where the lake is" {
   set_time_limit(120s)
-  var player = Player.in_valley(:water, 1)
+  var player = Player.new(started(:water, 1))
   player.hold_until(right, 300)
   expect player.wait_for_year(9565).contains("Lake in 1 block ")
-  expect player.side_blocks() == ("2    ", [true, false, false, false, false])
+  expect side_blocks(edit player) == ("2    ", [true, false, false, false, false])
 }
 
 // The panel's line about par, and its style.
-fn Player.par_line(edit self) -> (Text, tui.Style) {
-  cells = cells_of(@render())[14][48..]
-  (cells.map(((mark, _)) => "{mark}").join("").trim(), cells[0].1)
+fn par_line(edit player: Player) -> (Text, tui.Style) {
+  (line, panel_column) = (14, 48)
+  cells = player.cells()[line][panel_column..]
+  (text_of(cells).trim(), cells[0].1)
 }
 
 test "a par that's later than the ice says so, from year 0 and in a pause" {
@@ -560,54 +472,58 @@ test "a par that's later than the ice says so, from year 0 and in a pause" {
     (River.torrent, u32(245), "Par is 14,500 years", ink(paint.chalk)),
   )
 
-  var player = Player.in_valley(river, number)
-  expect player.par_line() == (line, style)
+  var player = Player.new(started(river, number))
+  expect par_line(edit player) == (line, style)
   player.wait(3)
-  expect player.press(" ").contains("Paused") and player.par_line() == (line, style)
+  expect player.press(" ").contains("Paused") and par_line(edit player) == (line, style)
 
   _ = player.press(" ")
-  while player.app.phase is :playing { player.app.advance() }
-  expect player.app.phase is :ending(_) and player.par_line() == (line, style)
+  player.skip_to_end()
+  expect player.app.phase is :ending(_) and par_line(edit player) == (line, style)
 }
+
+const map_columns = 46
 
 test "a block that falls far behind the lip is on the map, before and after" {
   set_time_limit(120s)
-  var player = Player.in_valley(:torrent, 0)
+  var player = Player.new(started(:torrent, 0))
   player.hold_until(left, 5000)
   player.hold_until(right, 5485)
   player.session.resize((80, each(24, 40)))
 
-  ledge_y = player.look().lines().find_where(line => line.char_list().first_items(46).has('▼'))
+  // The panel's key has a ▼ too.
+  ledge_y = player.cells().find_where(cells => text_of(cells[..map_columns]).contains("▼"))
     else panic("it has a ledge")
-  (mark, style) = cells_of(player.render())[ledge_y + 5][12]
+  (wall_x, wall_y) = (12, ledge_y + 5)
+  (mark, style) = player.cells()[wall_y][wall_x]
   expect mark == '3' and style.color == ink(paint.amber).color
 
   player.hold_until(right, 5490)
   var fresh = List<(Int, Int)>()
-  for y, cells in cells_of(player.render()) {
+  for y, cells in player.cells() {
     for x, cell in cells {
       if cell == ('(', bold(paint.night, paint.amber)) { fresh.push((x, y)) }
     }
   }
 
-  expect fresh == [(6, ledge_y + 2), (8, ledge_y + 3), (10, ledge_y + 4), (12, ledge_y + 5)]
+  expect fresh == [(6, ledge_y + 2), (8, ledge_y + 3), (10, ledge_y + 4), (wall_x, wall_y)]
 }
 
 // Sends these bytes with 100 ms after each piece, as a poor connection might.
-fn Player.press_slowly(edit self, pieces: [Text]) -> Text {
+fn press_slowly(edit player: Player, pieces: [Text]) -> Text {
   for piece in pieces {
-    _ = @press(piece)
-    @wait(1)
+    _ = player.press(piece)
+    player.wait(1)
   }
 
-  @look()
+  player.look()
 }
 
 test "an arrow that arrives in pieces neither swings the current nor shuts the sluice" {
   var player = Player.new()
   arrows: List<List<Text>> = [["\x1b", "[D"], ["\x1b[", "A"], ["\x1bO", "D"], ["\x1b", "O", "A"]]
   for pieces in arrows {
-    expect_sluice(player.press_slowly(pieces), "open", "0 of 2,550", "2+4+73+4+2 = 85")
+    expect_sluice(press_slowly(edit player, pieces), "open", "0 of 2,550", "2+4+73+4+2 = 85")
   }
 }
 
@@ -621,7 +537,7 @@ test "any other capital, a small letter and a whole arrow still swing the curren
 
   for (pieces, water) in cases {
     var player = Player.new()
-    expect player.press_slowly(pieces).contains("Water {water} = 85")
+    expect press_slowly(edit player, pieces).contains("Water {water} = 85")
   }
 }
 
@@ -629,29 +545,28 @@ test "in a pause, a function key that arrives in pieces neither quits nor restar
   var player = Player.new()
   player.wait(3)
   paused = player.press(" ")
-  expect player.press_slowly(["\x1b", "OQ"]) == paused and not player.session.has_quit()
-  expect player.press_slowly(["\x1b", "OR"]) == paused and paused.contains("year 15")
+  expect press_slowly(edit player, ["\x1b", "OQ"]) == paused and not player.session.has_quit()
+  expect press_slowly(edit player, ["\x1b", "OR"]) == paused and paused.contains("year 15")
   _ = player.press("Q")
   expect player.session.has_quit()
 }
 
 type Screen = menu | game | shut_sluice | pause | ending | finish | too_small
 
-fn Player.on(screen: Screen) -> Player {
-  var player = Player.new()
+// Leads a player who has just begun a game to this screen.
+fn go_to(edit player: Player, screen: Screen) {
   player.wait(3)
   match screen {
     :menu => _ = player.press(" m")
     :game => {}
     :shut_sluice => _ = player.press(up)
     :pause => _ = player.press(" ")
-    :ending | :finish => while player.app.phase is :playing { player.app.advance() }
+    :ending | :finish => player.skip_to_end()
     :too_small => player.session.resize((79, 24))
   }
 
   if screen is :finish { player.app.show_finish() }
   _ = player.look()
-  player
 }
 
 const capitals = "ABCDEFGHIJKLMNOPQRSTUVWXYZ"
@@ -659,7 +574,8 @@ const capitals = "ABCDEFGHIJKLMNOPQRSTUVWXYZ"
 // The arrows, Home, End and F1 to F4 are all Esc, then [ or O, and then a capital.
 test "on every screen, no key that ends in a capital does anything when it's cut into pieces" {
   set_time_limit(120s)
-  var player = Player.on(each(Screen.all))
+  var player = Player.new()
+  go_to(edit player, each(Screen.all))
   before = player.look()
   for lead in ["[", "O"] {
     for last in capitals.chars {
@@ -679,11 +595,12 @@ test "on every screen, no key that ends in a capital does anything when it's cut
 test "on every screen, a capital does what its small letter does, even just after a lost key" {
   set_time_limit(120s)
   screen = each(Screen.all)
-  start = Player.on(screen)
+  var start = Player.new()
+  go_to(edit start, screen)
   size = (if screen is :too_small { 79 } else { 80 }, 24)
   for capital in capitals.chars {
-    var player = Player { app: start.app, session: ui.Session.new(size) }
-    var plain = Player { app: start.app, session: ui.Session.new(size) }
+    var player = Player.new(start.app, size)
+    var plain = Player.new(start.app, size)
     expect player.press("[D{capital}") == plain.press("{capital.lower_ascii()}")
     expect player.session.has_quit() == plain.session.has_quit()
   }
@@ -695,7 +612,7 @@ test "only [ and O, with or without Alt, stop the capital after them, and never 
   keys = List.filled_by(95, at => "{Char(u8(32 + at))}").filter(key => key is not " " | "p" | "P")
   for key in keys.flat_map(key => [key, "\x1b{key}"]) + ["\x0f", "\x1b", "\t", "\r", left, down] {
     for letter in ["W", "w"] {
-      var player = Player { app: running.app, session: ui.Session.new((80, 24)) }
+      var player = Player.new(running.app)
       player.session.send_keys(key)
       is_lost = letter == "W" and key is "[" | "O" | "\x1b[" | "\x1bO"
       expect player.press(letter).contains(if is_lost { "Sluice open" } else { "Sluice shut" })
@@ -706,10 +623,10 @@ test "only [ and O, with or without Alt, stop the capital after them, and never 
 test "the key before a capital counts however long ago it was, and on whichever screen" {
   set_time_limit(120s)
   (keys, quits) = each(("[", false), ("O", false), ("[x", true))
-  var player = Player.new(each((80, 24), (79, 24)))
+  var player = Player.new(size: each((80, 24), (79, 24)))
   _ = player.press(keys)
   player.session.resize((80, 24))
-  while player.app.phase is :playing { player.app.advance() }
+  player.skip_to_end()
   player.wait(100)
 
   // A paste isn't a key.
@@ -754,7 +671,7 @@ test "any keys at any size leave a screen that fits, and don't quit" (steps: Ste
 test "p and P each pause and go on" {
   var player = Player.new()
   for (pause, go_on) in [("p", "P"), ("P", "p")] {
-    expect player.press(pause).lines()[23]
+    expect player.press(pause).lines()[bottom_line]
       == " Paused.  space go on   r restart   n next valley   m menu   q quit"
     expect player.app.phase is :paused
     expect not player.press(go_on).contains("Paused") and player.app.phase is :playing
@@ -762,53 +679,54 @@ test "p and P each pause and go on" {
 }
 
 test "a boulder is amber for the four turns after it lands, and then gray" {
-  (line, column) = (17, 23)
+  (y, x) = (16, 22)
   var player = Player.new()
-  expect not player.wait_for_year(75).lines()[line - 1].contains("()")
+  expect not player.wait_for_year(75).lines()[y].contains("()")
   for year in 80..=100 by 5 {
     _ = player.wait_for_year(year)
     style = bold(paint.night, if year < 100 { paint.amber } else { paint.cap_gray })
-    expect cells_of(player.render())[line - 1][column - 1..=column] == [('(', style), (')', style)]
+    expect player.cells()[y][x..x + 2] == [('(', style), (')', style)]
   }
 }
 
 test "from the side, the hollow deepens as the props wear" {
+  floor_line = 7
   var player = Player.new()
   for (year, shale_columns) in [(10, 19), (20, 17), (50, 15), (75, 14)] {
-    floor = player.wait_for_year(year).lines()[7]
+    floor = player.wait_for_year(year).lines()[floor_line]
     expect floor.ends_with("─".repeat(shale_columns))
     expect not floor.ends_with("─".repeat(shale_columns + 1))
   }
 }
 
 test "a tall terminal shows the lake beyond the valley, and mountains beyond that" {
-  var player = Player.new((80, 60))
-  for at, cells in cells_of(player.render())[1..55] {
-    line = at + 2
-    map = cells[..46]
-    is_mountains =
-      map.all(((mark, _)) => mark is '/' | '\\' | ' ') and map.any(((mark, _)) => mark == '/')
-    is_lake = map.all(((_, style)) => style == ink(paint.spray, paint.lake_blue))
+  var player = Player.new(size: (80, 60))
+  cells = player.cells()
+
+  // Lines count from 1 here. The heading is above these, and the water below the mouth comes next.
+  for line in 2..=55 {
+    strip = cells[line - 1][..map_columns]
+    is_mountains = text_of(strip).contains("/") and text_of(strip).replace("/\\", "").is_blank()
+    is_lake = strip.all(((_, style)) => style == ink(paint.spray, paint.lake_blue))
     expect is_mountains == (line <= 9) and is_lake == (10 <= line <= 16)
   }
 }
 
 test "the page is centered, and an odd column goes to the right" {
   (columns, title_column) = each((80, 2), (81, 2), (120, 22), (121, 22))
-  var player = Player.new((columns, 24))
+  var player = Player.new(size: (columns, 24))
   expect player.look().lines()[0].find_bytes("Alder Beck") == title_column - 1
 }
 
 test "a terminal that's too small shows only what it's waiting for" {
-  var player = Player.new(each((79, 24), (80, 23)))
+  var player = Player.new(size: each((79, 24), (80, 23)))
   expect player.look().trim_end()
     == "The game waits until the terminal is at least 80 by 24. Press q to quit."
 }
 
 test "the menu's side view plays the valley at a game's pace, and starts again when it's lost" {
   set_time_limit(120s)
-  var player = Player { app: App.new(1), session: ui.Session.new((80, 24)) }
-  _ = player.look()
+  var player = Player.new(App.new(1))
   for _ in 0..2 {
     for turn in 0..445 {
       screen = player.look()
@@ -821,8 +739,7 @@ test "the menu's side view plays the valley at a game's pace, and starts again w
 
 test "a valley that no pilot wins in time is passed over on that river alone" {
   set_time_limit(120s)
-  var player = Player { app: App.new(119_723), session: ui.Session.new((80, 24)) }
-  _ = player.look()
+  var player = Player.new(App.new(119_723))
   screen = player.press("3")
   expect screen.contains("The Old Thunder, valley 119724 ")
   expect screen.contains("Par is 13,235 years\n")
