@@ -63,7 +63,9 @@ test "a loss names the village that fell, when that isn't the first" {
   set_time_limit(120s)
   var game = new_game(:beck, 1)
   (first, second) = (copy game.valley.villages[0], copy game.valley.villages[1])
-  while game.outcome() is none and not game.has_passed(first) { steer_one_turn(edit game, :steady) }
+  while game.outcome() is none and not game.is_village_safe(first) {
+    steer_one_turn(edit game, :steady)
+  }
 
   text = finish_text(Pilot.idle.play(game))
   expect text.contains("{second.name} fell into the gorge") and not text.contains(first.name)

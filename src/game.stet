@@ -3,10 +3,11 @@ must only panic explicitly
 
 import ./cliff {
   Cliff, Stream, boulder_mass, has_gorge, is_breached, is_ground_from, is_ground_by, is_held,
-  is_prop, is_rubble, unshielded_water, water_near, water_on, worn,
+  is_rubble, unshielded_water, water_near, water_on, worn,
 }
-import ./grid { Spot, column_of, distance, row_of, width }
+import ./grid { Spot, column_of, row_of, width }
 import ./lip { Ledge, is_lip, is_uncut_beyond }
+import ./reach { can_fall, far_blocks_keep_standing, is_safe }
 import ./sluice { Lever, Sluice, State, state_after_pull, state_after_turn }
 import ./valley { Valley, Village }
 
@@ -69,24 +70,6 @@ pub type Game {
       if is_safe(old @cliff, block) { is_safe(@cliff, block) }
     }
   }
-
-// A standing block that has a prop too far behind the head of the gorge for any ledge to reach.
-pub spec fn is_safe(cliff: Cliff, block: Int) -> Bool {
-  0 <= block < cliff.caps.size
-    and cliff.caps[block] is :standing
-    and any prop in 0..cliff.rock.size {
-      is_prop(cliff.rock, prop, block, cliff.limit)
-        and not is_uncut_beyond(cliff, prop / width + cliff.limit + 2)
-    }
-}
-
-// The rows in which a block can fall in the next turn. A ledge is from two rows behind the head of
-// the gorge to one ahead of it. It wears props within the limit, and they hold blocks within the
-// limit again.
-pub spec fn is_in_reach(cliff: Cliff, block: Int) -> Bool {
-  is_uncut_beyond(cliff, block / width + 2 * cliff.limit + 2)
-    and not is_uncut_beyond(cliff, block / width - 2 * cliff.limit - 2)
-}
 
 pub fn Game.new(take valley: Valley, has_ice: Bool = true) -> Game {
   claim identical(result.valley, valley) and result.year == 0 and result.falls.is_empty()
@@ -193,23 +176,23 @@ pub fn Game.overhang_of(self, village: Village) -> Int? {
   village.homes.map(home => @cliff.overhang(home)).max()
 }
 
-// Whether each home has a prop that the water has left behind for good.
-pub fn Game.has_passed(self, village: Village) -> Bool {
+// A village is "safe for good" once each of its homes is.
+pub fn Game.is_village_safe(self, village: Village) -> Bool {
   claim if all_stand([village], @cliff) {
     result == every home in village.homes { is_safe(@cliff, home) }
   }
 
-  village.homes.all(home => @is_held_for_good(home))
+  village.homes.all(home => @is_block_safe(home))
 }
 
 // Whether this block has a prop that the water has left behind, so that it can never fall.
-pub fn Game.is_held_for_good(self, block: Spot) -> Bool {
+pub fn Game.is_block_safe(self, block: Spot) -> Bool {
   claim if block < @cliff.caps.size and @cliff.caps[block] is :standing {
     result == is_safe(@cliff, block)
   }
 
-  first_row_in_reach = lip.first_wet_row(@cliff) - @cliff.limit
-  @cliff.props(block).any(prop => row_of(prop) < first_row_in_reach)
+  first_wearable_row = lip.first_wet_row(@cliff) - @cliff.limit
+  @cliff.props(block).any(prop => row_of(prop) < first_wearable_row)
 }
 
 // Moves the main current to the next ledge, unless it's at that end of the lip.
@@ -294,7 +277,7 @@ pub fn Game.advance(edit self) {
   // No block falls far from the head of the gorge, which is what the map shows.
   claim every spot in 0..before.caps.size {
     if before.caps[spot] is :standing and @cliff.caps[spot] is not :standing {
-      is_in_reach(before, spot)
+      can_fall(before, spot)
     }
   }
 
@@ -318,8 +301,7 @@ pub fn Game.advance(edit self) {
 
   supply = @supply()
   fallen = @cliff.erode(@streams(), max_grinding(@sluice.state))
-  proof safe_blocks_stay_safe(before, @cliff, streams)
-  proof far_blocks_stay_held(before, @cliff, streams)
+  proof far_blocks_keep_standing(before, @cliff, streams)
   @sluice.pass(supply)
   @year = Size.of(@year + years_per_turn) else panic("no game lasts for 2^56 years")
   record_falls(edit @falls, fallen, @year)
@@ -358,61 +340,4 @@ fn nearest_ledge(ledges: [Ledge], column: Size) -> Size {
 
   ledges.find_min_by(ledge => (column_of(ledge.block) - column).abs())
     else panic("the head of the gorge always has a ledge")
-}
-
-// Water only wears rock within the limit of a ledge, and every ledge is near the head of the gorge,
-// which never moves back.
-proof fn safe_blocks_stay_safe(before: Cliff, after: Cliff, streams: [Stream]) {
-  require after.limit == before.limit, after.caps.size == before.caps.size
-  require every stream in streams { is_uncut_beyond(before, stream.ledge / width + 2) }
-  require every spot in 0..before.caps.size {
-    before.rock[spot] - after.rock[spot] <= water_near(spot, streams, before.caps, before.limit)
-  }
-
-  require every spot in 0..before.caps.size {
-    (after.caps[spot] is :standing)
-      == (before.caps[spot] is :standing and is_held(after.rock, spot, after.limit))
-  }
-
-  claim every block in 0..before.caps.size {
-    if is_safe(before, block) { is_safe(after, block) }
-  }
-
-  prove every prop in 0..before.caps.size {
-    if not is_uncut_beyond(before, prop / width + before.limit + 2) {
-      after.rock[prop] >= before.rock[prop]
-    }
-  } by {
-    // The prop is more rows behind every ledge than the limit.
-    prove every stream in streams { distance(prop, stream.ledge) > before.limit }
-  }
-}
-
-// A block that's out of reach has no prop within the limit of a ledge, so it loses none.
-proof fn far_blocks_stay_held(before: Cliff, after: Cliff, streams: [Stream]) {
-  require after.limit == before.limit, after.caps.size == before.caps.size
-  require every stream in streams {
-    is_uncut_beyond(before, stream.ledge / width + 2)
-      and stream.pool < before.caps.size
-      and before.caps[stream.pool] is not :standing
-      and distance(stream.ledge, stream.pool) == 1
-  }
-
-  require every spot in 0..before.caps.size {
-    before.rock[spot] - after.rock[spot] <= water_near(spot, streams, before.caps, before.limit)
-  }
-
-  claim every block in 0..before.caps.size {
-    if before.caps[block] is :standing and not is_in_reach(before, block) {
-      is_held(after.rock, block, after.limit)
-    }
-  }
-
-  prove every block in 0..before.caps.size {
-    every prop in 0..before.caps.size {
-      if not is_in_reach(before, block) and distance(prop, block) <= before.limit {
-        after.rock[prop] >= before.rock[prop]
-      }
-    }
-  }
 }

@@ -134,7 +134,7 @@ test "a village that has been passed stays safe, even if the player turns on it,
   set_time_limit(120s)
   var game = new_game(each(River.all), u32(each(5, 6)))
   for village in copy game.valley.villages {
-    while not game.has_passed(village) {
+    while not game.is_village_safe(village) {
       expect game.outcome() is none
       steer_one_turn(edit game, :steady)
     }
@@ -145,7 +145,7 @@ test "a village that has been passed stays safe, even if the player turns on it,
         if floods { turned.pull(:shut) }
         turned.swing(direction)
         turned.advance()
-        expect turned.has_passed(village) and turned.overhang_of(village) is not none
+        expect turned.is_village_safe(village) and turned.overhang_of(village) is not none
       }
     }
   }

@@ -1,10 +1,11 @@
 // Draws the valley from above, with upstream at the top and the waterfall near the bottom.
 import extra/tui { Frame, Style }
 import ./cliff { Mass }
-import ./game { Game, is_in_reach, is_safe, years_per_turn }
+import ./game { Game, years_per_turn }
 import ./grid { Spot, column_of, row_of, spot_at, width }
 import ./lip
 import ./paint { Rgb, Rubble, bold, ink, speckle }
+import ./reach { can_fall, is_safe }
 import ./sluice { State }
 import ./valley { Rock }
 
@@ -56,7 +57,7 @@ fn bottom_row(game: Game) -> Int {
 
   // Any that can fall in the next turn is in the 20 lines that the smallest terminal has room for.
   claim every block in 0..game.cliff.caps.size {
-    if is_in_reach(game.cliff, block) { result <= block / width < result + 20 }
+    if can_fall(game.cliff, block) { result <= block / width < result + 20 }
   }
 
   // The water wears props within the limit of a ledge, and they hold blocks as far again.
@@ -93,7 +94,7 @@ fn cap_tile(game: Game, spot: Spot) -> Tile {
   is_main = spot == game.main_ledge().block
   is_ledge = game.ledges.any(ledge => ledge.block == spot)
   if game.valley.villages.first_where(village => village.homes.has(spot)) is some(village) {
-    home = home_tile(game, overhang, is_at_risk: overhang > 0 and not game.has_passed(village))
+    home = home_tile(game, overhang, is_at_risk: overhang > 0 and not game.is_village_safe(village))
 
     // The water takes the place of the digit, which the panel gives for the village as a whole.
     return if is_ledge {
@@ -109,7 +110,7 @@ fn cap_tile(game: Game, spot: Spot) -> Tile {
   }
 
   // Old walls hang over the gorge all the way down it, but only those that can fall matter.
-  if overhang == 0 or game.is_held_for_good(spot) { return surface_tile(game, spot) }
+  if overhang == 0 or game.is_block_safe(spot) { return surface_tile(game, spot) }
 
   color = if overhang == game.cliff.limit { paint.amber } else { paint.chalk }
   Tile {

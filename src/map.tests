@@ -42,7 +42,7 @@ fn expect_true_block(game: Game, spot: Spot, tile: Tile) {
   expect mark.starts_with("⌂") == (owner is not none)
 
   if owner is some(village) {
-    is_calm = overhang == 0 or game.has_passed(village)
+    is_calm = overhang == 0 or game.is_village_safe(village)
     is_red = is_at_limit and game.year % 30 < 15
     ground = if is_calm { paint.thatch } else if is_red { paint.alarm } else { paint.amber }
     expect style == bold(paint.night, ground)
@@ -51,7 +51,7 @@ fn expect_true_block(game: Game, spot: Spot, tile: Tile) {
     expect mark == "▼▼" and style == bold(paint.lake_blue, paint.foam)
   } else if has_spill {
     expect mark == "{overhang}▾" and style == bold(paint.night, paint.spray)
-  } else if overhang > 0 and not game.is_held_for_good(spot) {
+  } else if overhang > 0 and not game.is_block_safe(spot) {
     expect mark == "{overhang} " and style.background != amber
     expect style.color == if is_at_limit { amber } else { ink(paint.chalk).color }
   } else {

@@ -91,7 +91,7 @@ fn draw_villages(edit frame: Frame, game: Game, top: Int) {
     frame.put(0, top + at, "⌂ {village.name.pad_end(13)}", ink(paint.thatch))
     match game.overhang_of(village) {
       none => frame.append("fallen", bold(paint.alarm))
-      some(_) if game.has_passed(village) => frame.append("safe for good", ink(paint.spray))
+      some(_) if game.is_village_safe(village) => frame.append("safe for good", ink(paint.spray))
       some(0) => frame.append("on solid rock", ink(paint.slate))
       some(overhang) => {
         color = if overhang == game.cliff.limit { paint.alarm } else { paint.amber }

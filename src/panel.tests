@@ -110,7 +110,7 @@ test "the panel tells the truth about each village, and never takes back \"safe 
 
 fn true_status(game: Game, village: Village) -> Text {
   if village.homes.any(home => game.cliff.caps[home] is not :standing) { return "fallen" }
-  if game.has_passed(village) { return "safe for good" }
+  if game.is_village_safe(village) { return "safe for good" }
 
   worst = village.homes.map(home => plain_overhang(game, home)).max() else panic("it has no homes")
   if worst == 0 { "on solid rock" } else { "overhang {worst} of {game.valley.river.limit}" }

@@ -128,7 +128,7 @@ test "each river's samples have a win, a loss, and villages that hang out but ar
 
   for is_safe in [true, false] {
     expect games.any(game => game.valley.villages.any(village => {
-      game.overhang_of(village) == river.limit and game.has_passed(village) == is_safe
+      game.overhang_of(village) == river.limit and game.is_village_safe(village) == is_safe
     }))
   }
 }
