@@ -1,14 +1,12 @@
 // One game: the passing years, the player's main current and sluice, and how it ends.
 must only panic explicitly
 
-import ./cliff {
-  Cliff, Stream, boulder_mass, has_gorge, is_breached, is_ground_from, is_ground_by, is_held,
-  is_rubble, unshielded_water, water_near, water_on, worn,
-}
+import ./cliff { Cliff, Stream, has_gorge, is_breached, is_rubble }
 import ./grid { Spot, column_of, row_of, width }
 import ./lip { Ledge, is_lip, is_uncut_beyond }
-import ./reach { can_fall, far_blocks_keep_standing, is_safe }
-import ./sluice { Lever, Sluice, State, state_after_pull, state_after_turn }
+import ./reach { far_blocks_keep_standing, is_safe }
+import ./sluice { Lever, Sluice, State, state_after_pull }
+import ./turn_rules
 import ./valley { Valley, Village }
 
 pub const years_per_turn = 5
@@ -217,91 +215,29 @@ pub fn Game.pull(edit self, lever: Lever) {
 
 // Lets one turn pass, unless the game is over.
 pub fn Game.advance(edit self) {
-  claim identical(@valley, old @valley) and @has_ice == old @has_ice
-
-  // A block that stays supported stands, and one that doesn't becomes a whole boulder.
-  claim @cliff.caps.size == old @cliff.caps.size
-  claim every spot in 0..@cliff.caps.size {
-    if (old @cliff).caps[spot] is :standing {
-      @cliff.caps[spot]
-        == if is_held(@cliff.rock, spot, @valley.river.limit) {
-          :standing
-        } else {
-          :boulder(boulder_mass)
-        }
-    } else {
-      is_ground_from((old @cliff).caps[spot], @cliff.caps[spot])
-    }
-  }
-
-  // A fall is recorded with the year in which it happened, and the record is never changed.
-  claim @falls.size >= old @falls.size
-  claim every at, fall in @falls {
-    if at < old @falls.size { fall == (old @falls)[at] } else { fall.year == @year }
-  }
-
-  // The water that `streams` gives, as the screen shows it, is just what wears and grinds.
-  spec before = old @cliff
-  spec streams = (old self).streams()
-  spec most_ground = if old @sluice.state is :flood { 6 } else { 3 }
-  claim if (old self).outcome() is none {
-    @year == old @year + years_per_turn
-      and @cliff.rock == worn(before.rock, streams, before.caps, before.limit)
-      and every spot in 0..before.caps.size {
-        if before.caps[spot] is :boulder(mass) {
-          is_ground_by(min(water_on(spot, streams), most_ground), mass, @cliff.caps[spot])
-        }
-      }
+  spec before = old self
+  spec streams = before.streams()
+  claim identical(@valley, before.valley) and @has_ice == before.has_ice
+  claim @cliff.caps.size == before.cliff.caps.size
+  claim if before.outcome() is none {
+    @year == before.year + years_per_turn
+      and turn_rules.water_passes_sluice(before, streams, self)
+      and turn_rules.water_wears_and_grinds(before, streams, self)
+      and turn_rules.boulders_shield_rock(before, streams, self)
+      and turn_rules.main_current_bites(before, self)
+      and turn_rules.unheld_blocks_fall(before, self)
+      and turn_rules.falls_are_near_lip(before, self)
+      and turn_rules.falls_are_recorded(before, self)
+      and turn_rules.main_current_keeps_column(before, self)
   } else {
-    identical(self, old self)
-  }
-
-  // All that the lake supplies goes over the lip or into the store, and no other water does.
-  claim if (old self).outcome() is none {
-    streams.sum(stream => stream.units) + @sluice.stored
-      == @valley.supply_in(old @year / 1000) + old @sluice.stored
-  }
-
-  claim if (old self).outcome() is none {
-    @sluice.state == state_after_turn(old @sluice, @sluice.stored)
-  }
-
-  // Water that lands on a boulder is lost to the cliff.
-  claim before.rock.sum() - @cliff.rock.sum() <= unshielded_water(streams, before.caps)
-  claim every spot in 0..before.rock.size {
-    0
-      <= before.rock[spot] - @cliff.rock[spot]
-      <= water_near(spot, streams, before.caps, before.limit)
-  }
-
-  // No block falls far from the head of the gorge, which is what the map shows.
-  claim every spot in 0..before.caps.size {
-    if before.caps[spot] is :standing and @cliff.caps[spot] is not :standing {
-      can_fall(before, spot)
-    }
-  }
-
-  // The game never stalls: the main current wears some rock, or else grinds its boulder.
-  spec pool = (old self).main_ledge().pool
-  claim if (old self).outcome() is none {
-    if before.caps[pool] is :boulder(_) {
-      @cliff.caps[pool] != before.caps[pool]
-    } else {
-      @cliff.rock.sum() < before.rock.sum()
-    }
-  }
-
-  // The main current is on the ledge that's nearest to the column that it was in.
-  spec main_column = (old self).main_ledge().block % width
-  claim every ledge in @ledges {
-    (@ledges[@main].block % width - main_column).abs() <= (ledge.block % width - main_column).abs()
+    identical(self, before)
   }
 
   if @outcome() is not none { return }
 
   supply = @supply()
   fallen = @cliff.erode(@streams(), max_grinding(@sluice.state))
-  proof far_blocks_keep_standing(before, @cliff, streams)
+  proof far_blocks_keep_standing(before.cliff, @cliff, streams)
   @sluice.pass(supply)
   @year = Size.of(@year + years_per_turn) else panic("no game lasts for 2^56 years")
   record_falls(edit @falls, fallen, @year)
