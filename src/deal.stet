@@ -5,7 +5,8 @@ import ./game { Game }
 import ./pilots { Pilot }
 import ./valley { River, Valley }
 
-// The pilots that try to beat the ice, with the likeliest first.
+// The pilots that try to beat the ice, with the likeliest first. The last is slow, but seldom hits
+// a village.
 const racers: List<Pilot> = [:thrifty, :nimble, :steady, :wary]
 
 pub type Deal {
@@ -53,6 +54,10 @@ pub fn Deal.new(river: River, first_number: u32) -> Deal {
   }
 }
 
+// A pilot may play twice, since neither game can stand in for the other. Times are taken with no
+// ice, because par can be later than it. But the promise that the valley can be won is about the
+// game that the player gets, and it's only tested, not proved, that the ice changes nothing until
+// it comes.
 fn try_out(take valley: Valley) -> Deal? {
   if years_to_win(:idle, valley) is not none { return none }
 
@@ -71,7 +76,6 @@ fn beats_ice(pilot: Pilot, valley: Valley) -> Bool {
   pilot.play(Game.new(valley)).outcome() is some(:reached_lake)
 }
 
-// The ice is left out, so that it changes neither par nor the expert's time.
 fn years_to_win(pilot: Pilot, valley: Valley) -> Size? {
   played = pilot.play(Game.new(valley, has_ice: false))
   if played.outcome() is some(:reached_lake) { played.year } else { none }

@@ -7,15 +7,14 @@ import ./grid { column_of, row_of }
 import ./lip { Ledge }
 import ./sluice { Lever }
 
-// `steady` presses on up the middle of the river. `nimble` is the same, but dodges boulders.
-// `thrifty` works the sluice, so it loses less to a boulder, and won't go as far to dodge one.
-// `wary` dodges no further than that, but has no sluice. It's slower, and seldom hits a village.
-pub table Pilot | rubble_cost: F64 {
-  idle          | 0.0
-  steady        | 0.0
-  nimble        | 3.0
-  thrifty       | 1.5
-  wary          | 1.5
+// A pilot that steers presses on up the middle of the river. The more that rubble costs it, the
+// further it goes to dodge a boulder.
+pub table Pilot | steers: Bool | rubble_cost: F64 | uses_sluice: Bool {
+  idle          | false        | 0.0              | false
+  steady        | true         | 0.0              | false
+  nimble        | true         | 3.0              | false
+  thrifty       | true         | 1.5              | true
+  wary          | true         | 1.5              | false
 }
 
 pub type Key = swing(Direction) | pull(Lever)
@@ -23,13 +22,24 @@ pub type Key = swing(Direction) | pull(Lever)
 const turns_between_keys = 3
 const rows_of_foresight = 3
 
+// A ledge's cost is in rows: one that's a row further upstream is worth a cost of 1. These are for
+// each column that it's off course, and each that the current has to swing to reach it.
+const off_course_cost = 2.0
+const swing_cost = 0.1
+
+// A ledge that's within this many columns of the middle of the river is on course.
+const leeway = 1.0
+
+// What the pilot does next. The sluice comes before steering.
 pub fn Pilot.next_key(self, game: Game) -> Key? {
-  if self is :thrifty and choose_lever(game) is some(lever) { return :pull(lever) }
-  :swing(try @choose(game))
+  if @next_pull(game) is some(lever) { return :pull(lever) }
+  :swing(try @next_swing(game))
 }
 
 // Stores the water while the main current is on a boulder, and lets it go once that's clear.
-fn choose_lever(game: Game) -> Lever? {
+fn Pilot.next_pull(self, game: Game) -> Lever? {
+  if not @uses_sluice { return none }
+
   is_shielded = game.cliff.caps[game.main_ledge().pool] is :boulder(_)
   match game.sluice.state {
     :open => if is_shielded { :shut } else { none }
@@ -38,11 +48,12 @@ fn choose_lever(game: Game) -> Lever? {
   }
 }
 
-pub fn Pilot.choose(self, game: Game) -> Direction? {
+// Swings toward the ledge that costs least.
+pub fn Pilot.next_swing(self, game: Game) -> Direction? {
   claim never panics
   claim if self is :idle { result is none }
 
-  if self is :idle { return none }
+  if not @steers { return none }
 
   ahead = min(lip.head_row(game.cliff) + rows_of_foresight, game.valley.rows() - 1)
   goal = game.valley.channels[ahead].center
@@ -53,10 +64,10 @@ pub fn Pilot.choose(self, game: Game) -> Direction? {
 
 fn Pilot.cost_of(self, ledge: Ledge, game: Game, goal: F64) -> F64 {
   column = column_of(ledge.block)
-  off_course = max((F64(column) - goal).abs() - 1.0, 0.0)
+  off_course = max((F64(column) - goal).abs() - leeway, 0.0)
   rubble = if game.cliff.caps[ledge.pool] is :boulder(_) { @rubble_cost } else { 0.0 }
   swing = F64((column - column_of(game.main_ledge().block)).abs())
-  2.0 * off_course + rubble + 0.1 * swing - F64(row_of(ledge.block))
+  off_course_cost * off_course + rubble + swing_cost * swing - F64(row_of(ledge.block))
 }
 
 pub fn Pilot.play(self, take start: Game) -> Game {

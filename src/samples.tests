@@ -20,7 +20,7 @@ pub fn new_game(river: River, number: u32) -> Game { Game.new(Valley.new(river, 
 
 // Lets one turn pass, after any swing that this pilot would make.
 pub fn steer_one_turn(edit game: Game, pilot: Pilot) {
-  if pilot.choose(game) is some(direction) { game.swing(direction) }
+  if pilot.next_swing(game) is some(direction) { game.swing(direction) }
   game.advance()
 }
 
@@ -46,7 +46,7 @@ pub fn wander(river: River, sample: Size, look: fn(Game)) {
 
     held = if rng.chance(0.25) { rng.choice(Direction.all) } else { none }
     for _ in 0..=rng.below(60) {
-      if (held else Pilot.nimble.choose(game)) is some(direction) { game.swing(direction) }
+      if (held else Pilot.nimble.next_swing(game)) is some(direction) { game.swing(direction) }
       game.advance()
       look(game)
       if game.outcome() is not none { return }

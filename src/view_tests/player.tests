@@ -69,7 +69,7 @@ pub fn Player.hold_until(edit self, key: Str, year: Size) {
 // Plays the rest of the game at once, without the clock or the screen.
 pub fn Player.skip_to_end(edit self, pilot: Pilot = :idle) {
   while @app.phase is :playing {
-    if pilot.choose(@app.game) is some(direction) { @app.swing(direction) }
+    if pilot.next_swing(@app.game) is some(direction) { @app.swing(direction) }
     for _ in 0..3 { @app.advance() }
   }
 }
