@@ -87,6 +87,9 @@ pub fn Game.new(take valley: Valley, has_ice: Bool = true) -> Game {
   }
 }
 
+// How many turns have passed.
+pub fn Game.turn(self) -> Size { @year / years_per_turn }
+
 // The first age is age 0.
 pub fn Game.age(self) -> Size { @year / years_per_age }
 

@@ -24,16 +24,12 @@ pub data Tile { mark: Text, style: Style }
 
 // How the river looks. The `glare` is how white the main current is, and `ripples` and `waves` are
 // how much of the river and the gorge has a mark. All three are percentages.
-table Water | current: Str | streak: Str | glare: Int | ripple: Str | ripples: Int | waves: Int {
-  thin      | "╎ "         | "┊ "        | 10         | "~ "        | 4            | 10
-  usual     | "││"         | "╎╎"        | 45         | "~ "        | 22           | 40
-  fierce    | "║║"         | "┃┃"        | 70         | "≈≈"        | 65           | 90
-}
+data Water { current: Str, streak: Str, glare: Int, ripple: Str, ripples: Int, waves: Int }
 
-table water_of(state: State) -> Water {
-  :shut  => :thin
-  :open  => :usual
-  :flood => :fierce
+table water_in(state: State) -> Water {
+  :shut  => Water { current: "╎ ", streak: "┊ ", glare: 10, ripple: "~ ", ripples: 4, waves: 10 }
+  :open  => Water { current: "││", streak: "╎╎", glare: 45, ripple: "~ ", ripples: 22, waves: 40 }
+  :flood => Water { current: "║║", streak: "┃┃", glare: 70, ripple: "≈≈", ripples: 65, waves: 90 }
 }
 
 pub const main_ledge_tile = Tile { mark: "▼▼", style: bold(paint.lake_blue, paint.foam) }
@@ -77,15 +73,13 @@ fn tile_at(game: Game, column: Int, row: Int) -> Tile {
   }
 }
 
-fn turn_of(game: Game) -> Int { game.year / years_per_turn }
-
 fn mountain_tile(column: Int, row: Int) -> Tile {
   mark = if speckle(column, row) < 45 { "/\\" } else { "  " }
   Tile { mark, style: ink(paint.chalk, paint.slate.toward(paint.night, 55)) }
 }
 
 fn open_water_tile(game: Game, column: Int, row: Int) -> Tile {
-  mark = if speckle(column + turn_of(game) / 8, row) < 25 { "~~" } else { "  " }
+  mark = if speckle(column + game.turn() / 8, row) < 25 { "~~" } else { "  " }
   Tile { mark, style: ink(paint.spray, paint.lake_blue) }
 }
 
@@ -124,7 +118,7 @@ fn home_tile(game: Game, overhang: Int, is_at_risk: Bool) -> Tile {
     return Tile { mark: "⌂⌂", style: bold(paint.night, paint.thatch) }
   }
 
-  is_flashing = overhang == game.cliff.limit and turn_of(game) % 6 < 3
+  is_flashing = overhang == game.cliff.limit and game.turn() % 6 < 3
   Tile {
     mark: "⌂{overhang}",
     style: bold(paint.night, if is_flashing { paint.alarm } else { paint.amber }),
@@ -140,7 +134,7 @@ fn is_left_dry(game: Game, spot: Spot) -> Bool {
 fn surface_color(game: Game, spot: Spot) -> Rgb {
   rock = game.valley.rocks[spot]
   if is_under_current(game, spot) {
-    return riverbed_color(rock).toward(paint.spray, water_of(game.sluice.state).glare)
+    return riverbed_color(rock).toward(paint.spray, water_in(game.sluice.state).glare)
   }
 
   if game.valley.is_riverbed(spot) {
@@ -169,10 +163,10 @@ pub fn bank_tile(rock: Rock) -> Tile {
 fn surface_tile(game: Game, spot: Spot) -> Tile {
   (column, row) = (column_of(spot), row_of(spot))
   (rock, ground) = (game.valley.rocks[spot], surface_color(game, spot))
-  water = water_of(game.sluice.state)
+  water = water_in(game.sluice.state)
   if is_under_current(game, spot) and rock is :clay | :shale {
     return Tile {
-      mark: if (row + turn_of(game)) % 3 == 0 { water.streak } else { water.current },
+      mark: if (row + game.turn()) % 3 == 0 { water.streak } else { water.current },
       style: ink(paint.foam, ground),
     }
   }
@@ -182,8 +176,8 @@ fn surface_tile(game: Game, spot: Spot) -> Tile {
       return Tile { mark: "::", style: ink(ground.toward(paint.night, 25), ground) }
     }
 
-    if rock is :shale and speckle(column, row + turn_of(game) / 3) < water.ripples {
-      color = if water is :fierce { paint.foam } else { paint.spray }
+    if rock is :shale and speckle(column, row + game.turn() / 3) < water.ripples {
+      color = if game.sluice.state is :flood { paint.foam } else { paint.spray }
       return Tile { mark: water.ripple, style: ink(color, ground) }
     }
 
@@ -224,17 +218,17 @@ pub fn boulder_tile(rubble: Rubble) -> Tile {
 }
 
 fn gorge_tile(game: Game, spot: Spot) -> Tile {
-  (column, row, turn) = (column_of(spot), row_of(spot), turn_of(game))
-  water = water_of(game.sluice.state)
-  if spot == game.main_ledge().pool { return splash_tile(water, turn) }
+  (column, row, turn) = (column_of(spot), row_of(spot), game.turn())
+  state = game.sluice.state
+  if spot == game.main_ledge().pool { return splash_tile(state, turn) }
 
   // Each pool that only gets the spill looks one step calmer.
-  if water is not :thin and game.ledges.any(ledge => ledge.pool == spot) {
-    return splash_tile(if water is :fierce { :usual } else { :thin }, turn)
+  if state is not :shut and game.ledges.any(ledge => ledge.pool == spot) {
+    return splash_tile(if state is :flood { :open } else { :shut }, turn)
   }
 
-  is_wave = speckle(column, row + turn / 2) < water.waves
-  if water is :fierce {
+  is_wave = speckle(column, row + turn / 2) < water_in(state).waves
+  if state is :flood {
     return Tile {
       mark: if is_wave { "≈≈" } else { "°°" },
       style: ink(paint.foam, paint.gorge_dark),
@@ -244,17 +238,17 @@ fn gorge_tile(game: Game, spot: Spot) -> Tile {
   Tile { mark: if is_wave { "≈ " } else { "  " }, style: ink(paint.river_blue, paint.gorge_dark) }
 }
 
-fn splash_tile(water: Water, turn: Int) -> Tile {
-  match water {
-    :thin => Tile {
+fn splash_tile(state: State, turn: Int) -> Tile {
+  match state {
+    :shut => Tile {
       mark: if turn % 4 < 2 { "° " } else { " °" },
       style: ink(paint.spray, paint.gorge_dark),
     }
-    :usual => Tile {
+    :open => Tile {
       mark: if turn % 2 == 0 { "*°" } else { "°*" },
       style: bold(paint.foam, paint.gorge_dark.toward(paint.spray, 35)),
     }
-    :fierce => Tile {
+    :flood => Tile {
       mark: if turn % 2 == 0 { "*#" } else { "#*" },
       style: bold(paint.foam, paint.gorge_dark.toward(paint.spray, 70)),
     }

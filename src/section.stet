@@ -1,9 +1,9 @@
 // Draws the waterfall from the side, along the main current. Downstream is on the left.
 import extra/tui { Frame }
 import ./cliff { Cliff }
-import ./game { Game, years_per_turn }
+import ./game { Game }
 import ./grid { Spot, row_of, steps_between, width }
-import ./paint { bold, ink, speckle }
+import ./paint { Rubble, bold, ink, speckle }
 import ./sluice { State }
 import ./valley { Rock }
 
@@ -20,16 +20,12 @@ const floor_row = rows - 1
 
 // How the water looks. `streak` and `thread` are the fall's marks, and `spray` is the percentage of
 // the hollow that it fills, in the higher of its two rows.
-table Fall | columns: Int | crest: Str | streak: Str | thread: Str | spray: Int | splash: Int {
-  thin     | 1            | "▁"        | "│"         | "╎"         | 6          | 3
-  usual    | 3            | "▄"        | "║"         | "│"         | 25         | 5
-  fierce   | 6            | "▇"        | "▒"         | "║"         | 50         | 10
-}
+data Water { columns: Int, crest: Str, streak: Str, thread: Str, spray: Int, splash: Int }
 
-table fall_of(state: State) -> Fall {
-  :shut  => :thin
-  :open  => :usual
-  :flood => :fierce
+table water_in(state: State) -> Water {
+  :shut  => Water { columns: 1, crest: "▁", streak: "│", thread: "╎", spray: 6, splash: 3 }
+  :open  => Water { columns: 3, crest: "▄", streak: "║", thread: "│", spray: 25, splash: 5 }
+  :flood => Water { columns: 6, crest: "▇", streak: "▒", thread: "║", spray: 50, splash: 10 }
 }
 
 pub fn draw(edit frame: Frame, game: Game) {
@@ -38,20 +34,13 @@ pub fn draw(edit frame: Frame, game: Game) {
   face = edge + overhang * block_columns + worn_columns(game, ledge.block, overhang)
   draw_cap(edit frame, game.cliff, ledge.block)
   draw_layers(edit frame, game, face)
-  fall = fall_of(game.sluice.state)
-  draw_water(edit frame, fall, game.year / years_per_turn)
+  draw_water(edit frame, game.sluice.state, game.turn())
 
+  water = water_in(game.sluice.state)
   if game.cliff.caps[ledge.pool] is :boulder(mass) {
-    rubble = paint.rubble_of(mass)
-    for at, mark in rubble.top.char_list() {
-      x = edge - 4 + at
-      ground = if edge - fall.columns <= x < edge { paint.spray } else { paint.night }
-      frame.put(x, floor_row - 1, "{mark}", ink(paint.cap_gray, ground))
-    }
-
-    frame.put(edge - 4, floor_row, rubble.base, ink(paint.cap_gray, paint.lake_blue))
+    draw_boulder(edit frame, water, paint.rubble_of(mass))
   } else {
-    draw_splash(edit frame, fall, face, game.year / years_per_turn)
+    draw_splash(edit frame, water, face, game.turn())
   }
 }
 
@@ -105,38 +94,51 @@ table layer_mark(rock: Rock) -> Str {
   :granite   => "▓"
 }
 
-fn draw_water(edit frame: Frame, fall: Fall, turn: Int) {
-  for x in edge - max(fall.columns - 1, 1)..columns {
-    frame.put(x, 0, fall.crest, ink(if (x + turn) % 5 == 0 { paint.foam } else { paint.spray }))
+fn draw_water(edit frame: Frame, state: State, turn: Int) {
+  water = water_in(state)
+  for x in edge - max(water.columns - 1, 1)..columns {
+    frame.put(x, 0, water.crest, ink(if (x + turn) % 5 == 0 { paint.foam } else { paint.spray }))
   }
 
   for y in cap_row..floor_row {
-    for x in edge - fall.columns..edge {
+    for x in edge - water.columns..edge {
       is_streak = speckle(x, y - turn) < 45
       ground = paint.river_blue.toward(paint.spray, if is_streak { 80 } else { 40 })
       frame.put(
         x,
         y,
-        if is_streak { fall.streak } else { fall.thread },
-        if fall is :thin { ink(paint.spray) } else { ink(paint.foam, ground) },
+        if is_streak { water.streak } else { water.thread },
+        if state is :shut { ink(paint.spray) } else { ink(paint.foam, ground) },
       )
     }
   }
 }
 
+// The boulder lies at the foot of the fall, which shows behind its top.
+fn draw_boulder(edit frame: Frame, water: Water, rubble: Rubble) {
+  left = edge - 4
+  for at, mark in rubble.top.char_list() {
+    x = left + at
+    ground = if edge - water.columns <= x < edge { paint.spray } else { paint.night }
+    frame.put(x, floor_row - 1, "{mark}", ink(paint.cap_gray, ground))
+  }
+
+  frame.put(left, floor_row, rubble.base, ink(paint.cap_gray, paint.lake_blue))
+}
+
 // With no boulder in the way, the spray reaches the soft rock.
-fn draw_splash(edit frame: Frame, fall: Fall, face: Int, turn: Int) {
+fn draw_splash(edit frame: Frame, water: Water, face: Int, turn: Int) {
   for y in floor_row - 2..floor_row {
     for x in edge..face {
-      if speckle(x - turn, y) < fall.spray * (y - floor_row + 3) {
+      if speckle(x - turn, y) < water.spray * (y - floor_row + 3) {
         frame.put(x, y, "°", ink(paint.foam))
       }
     }
   }
 
-  for at in 0..fall.splash {
+  for at in 0..water.splash {
     frame.put(
-      edge - (fall.columns + fall.splash) / 2 + at,
+      edge - (water.columns + water.splash) / 2 + at,
       floor_row,
       if (turn + at) % 2 == 0 { "*" } else { "°" },
       bold(paint.foam, paint.river_blue),

@@ -6,7 +6,7 @@ import ./player { Player, down, left, right, up }
 fn type_as(edit player: Player, pilot: Pilot) -> Text {
   var typed = ""
   while player.app.phase is :playing {
-    if player.app.game.year % (3 * 5) == 0 and pilot.next_key(player.app.game) is some(key) {
+    if player.app.game.turn() % 3 == 0 and pilot.next_key(player.app.game) is some(key) {
       bytes = match key {
         :swing(:left) => left
         :swing(:right) => right
