@@ -22,6 +22,9 @@ const bend_rows = 9
 
 pub data Tile { mark: Text, style: Style }
 
+// What's on top of a standing block.
+type Surface = current | dry_bed | river | bank
+
 // How the river looks. The `glare` is how white the main current is, and `ripples` and `waves` are
 // how much of the river and the gorge has a mark. All three are percentages.
 data Water { current: Str, streak: Str, glare: Int, ripple: Str, ripples: Int, waves: Int }
@@ -103,13 +106,15 @@ fn cap_tile(game: Game, spot: Spot) -> Tile {
     return Tile { mark: "{overhang}▾", style: bold(paint.night, paint.spray) }
   }
 
+  surface = surface_at(game, spot)
+
   // Old walls hang over the gorge all the way down it, but only those that can fall matter.
-  if overhang == 0 or game.is_block_safe(spot) { return surface_tile(game, spot) }
+  if overhang == 0 or game.is_block_safe(spot) { return surface_tile(game, spot, surface) }
 
   color = if overhang == game.cliff.limit { paint.amber } else { paint.chalk }
   Tile {
     mark: "{overhang} ",
-    style: bold(color, surface_color(game, spot).toward(paint.night, 35)),
+    style: bold(color, surface_color(game, spot, surface).toward(paint.night, 35)),
   }
 }
 
@@ -125,70 +130,12 @@ fn home_tile(game: Game, overhang: Int, is_at_risk: Bool) -> Tile {
   }
 }
 
-// Below the waterfall the river runs in the gorge, and its old bed is dry.
-fn is_left_dry(game: Game, spot: Spot) -> Bool {
-  game.ledges.all(ledge => row_of(spot) < row_of(ledge.block))
-}
+fn surface_at(game: Game, spot: Spot) -> Surface {
+  if is_under_current(game, spot) { return :current }
+  if not game.valley.is_riverbed(spot) { return :bank }
 
-// The rock shows through the water, and colors the banks.
-fn surface_color(game: Game, spot: Spot) -> Rgb {
-  rock = game.valley.rocks[spot]
-  if is_under_current(game, spot) {
-    return riverbed_color(rock).toward(paint.spray, water_in(game.sluice.state).glare)
-  }
-
-  if game.valley.is_riverbed(spot) {
-    return if is_left_dry(game, spot) {
-      paint.dry_bed.toward(paint.rock_color(rock), 20)
-    } else {
-      riverbed_color(rock)
-    }
-  }
-
-  paint.bank_color(rock)
-}
-
-fn riverbed_color(rock: Rock) -> Rgb { paint.river_blue.toward(paint.rock_color(rock), 28) }
-
-// How this rock looks in the river, as the key to the map shows it.
-pub fn riverbed_tile(rock: Rock) -> Tile {
-  Tile { mark: paint.rock_mark(rock), style: ink(paint.rock_color(rock), riverbed_color(rock)) }
-}
-
-// How this rock looks on the banks, which the key shows too.
-pub fn bank_tile(rock: Rock) -> Tile {
-  Tile { mark: paint.rock_mark(rock), style: ink(paint.rock_color(rock), paint.bank_color(rock)) }
-}
-
-fn surface_tile(game: Game, spot: Spot) -> Tile {
-  (column, row) = (column_of(spot), row_of(spot))
-  (rock, ground) = (game.valley.rocks[spot], surface_color(game, spot))
-  water = water_in(game.sluice.state)
-  if is_under_current(game, spot) and rock is :clay | :shale {
-    return Tile {
-      mark: if (row + game.turn()) % 3 == 0 { water.streak } else { water.current },
-      style: ink(paint.foam, ground),
-    }
-  }
-
-  if game.valley.is_riverbed(spot) {
-    if is_left_dry(game, spot) {
-      return Tile { mark: "::", style: ink(ground.toward(paint.night, 25), ground) }
-    }
-
-    if rock is :shale and speckle(column, row + game.turn() / 3) < water.ripples {
-      color = if game.sluice.state is :flood { paint.foam } else { paint.spray }
-      return Tile { mark: water.ripple, style: ink(color, ground) }
-    }
-
-    return Tile { mark: paint.rock_mark(rock), style: ink(paint.rock_color(rock), ground) }
-  }
-
-  if rock is :shale and speckle(row, column) < 12 {
-    return Tile { mark: "♣ ", style: ink(paint.grass.toward(paint.night, 65), ground) }
-  }
-
-  Tile { mark: paint.rock_mark(rock), style: ink(paint.rock_color(rock), ground) }
+  // Below the waterfall the river runs in the gorge, and its old bed is dry.
+  if game.ledges.all(ledge => row_of(spot) < row_of(ledge.block)) { :dry_bed } else { :river }
 }
 
 fn is_under_current(game: Game, spot: Spot) -> Bool {
@@ -200,6 +147,51 @@ fn is_under_current(game: Game, spot: Spot) -> Bool {
   column = F64(column_of(block)) * (1.0 - bent) + game.valley.channels[row_of(spot)].center * bent
   column.round() == F64(column_of(spot))
 }
+
+// The rock shows through the water, and colors the banks.
+fn surface_color(game: Game, spot: Spot, surface: Surface) -> Rgb {
+  rock = game.valley.rocks[spot]
+  match surface {
+    :current => riverbed_color(rock).toward(paint.spray, water_in(game.sluice.state).glare)
+    :dry_bed => paint.dry_bed.toward(paint.rock_color(rock), 20)
+    :river => riverbed_color(rock)
+    :bank => paint.bank_color(rock)
+  }
+}
+
+fn riverbed_color(rock: Rock) -> Rgb { paint.river_blue.toward(paint.rock_color(rock), 28) }
+
+// Each surface has a mark that may cover the rock's own.
+fn surface_tile(game: Game, spot: Spot, surface: Surface) -> Tile {
+  (column, row) = (column_of(spot), row_of(spot))
+  (rock, ground) = (game.valley.rocks[spot], surface_color(game, spot, surface))
+  water = water_in(game.sluice.state)
+  match surface {
+    :current if rock is :clay | :shale => {
+      mark = if (row + game.turn()) % 3 == 0 { water.streak } else { water.current }
+      Tile { mark, style: ink(paint.foam, ground) }
+    }
+    :dry_bed => Tile { mark: "::", style: ink(ground.toward(paint.night, 25), ground) }
+    :river if rock is :shale and speckle(column, row + game.turn() / 3) < water.ripples => {
+      color = if game.sluice.state is :flood { paint.foam } else { paint.spray }
+      Tile { mark: water.ripple, style: ink(color, ground) }
+    }
+    :bank if rock is :shale and speckle(row, column) < 12 => {
+      Tile { mark: "♣ ", style: ink(paint.grass.toward(paint.night, 65), ground) }
+    }
+    :current | :river | :bank => rock_tile(rock, ground)
+  }
+}
+
+fn rock_tile(rock: Rock, ground: Rgb) -> Tile {
+  Tile { mark: paint.rock_mark(rock), style: ink(paint.rock_color(rock), ground) }
+}
+
+// How this rock looks in the river, as the key to the map shows it.
+pub fn riverbed_tile(rock: Rock) -> Tile { rock_tile(rock, riverbed_color(rock)) }
+
+// How this rock looks on the banks, which the key shows too.
+pub fn bank_tile(rock: Rock) -> Tile { rock_tile(rock, paint.bank_color(rock)) }
 
 fn rubble_tile(game: Game, spot: Spot, mass: Mass) -> Tile {
   tile = boulder_tile(paint.rubble_of(mass))
