@@ -13,7 +13,14 @@ import ./valley { Rock }
 pub const tile_columns = 2
 pub const columns = width * tile_columns
 
+// The map needs this many lines to show every block that can fall.
+pub const min_rows = 20
+
 const min_rows_below_head = 6
+
+// Until the map starts to scroll, it has this many rows of open water below the river's mouth.
+const rows_below_mouth = 2
+
 const lake_rows = 7
 const dust_years = 4 * years_per_turn
 
@@ -54,14 +61,14 @@ fn bottom_row(game: Game) -> Int {
     if cap is :standing and not is_safe(game.cliff, block) { result <= block / width }
   }
 
-  // Any that can fall in the next turn is in the 20 lines that the smallest terminal has room for.
+  // Any that can fall in the next turn is on it, even in the smallest terminal.
   claim every block in 0..game.cliff.caps.size {
-    if can_fall(game.cliff, block) { result <= block / width < result + 20 }
+    if can_fall(game.cliff, block) { result <= block / width < result + min_rows }
   }
 
   // The water wears props within the limit of a ledge, and they hold blocks as far again.
   lowest_fall = lip.first_wet_row(game.cliff) - 2 * game.cliff.limit
-  max(min(lowest_fall, lip.head_row(game.cliff) - min_rows_below_head), -2)
+  max(min(lowest_fall, lip.head_row(game.cliff) - min_rows_below_head), -rows_below_mouth)
 }
 
 fn tile_at(game: Game, column: Int, row: Int) -> Tile {

@@ -6,6 +6,12 @@ import ./map
 import ./paint { bold, ink }
 import ./panel
 
+// The heading is above the map. Below it are the water's bars, their sum, and a line for the keys.
+const rows_above_map = 1
+const rows_below_map = 3
+
+pub const min_rows = rows_above_map + map.min_rows + rows_below_map
+
 const bars = ["▁▁", "▂▂", "▃▃", "▄▄", "▅▅", "▆▆", "▇▇", "██"]
 
 const ice_warning_years = 1000
@@ -17,16 +23,17 @@ const ice_column = 66
 pub fn draw(edit frame: Frame, game: Game, par_years: Size) {
   draw_heading(edit frame, game)
 
-  var picture = Frame.new((map.columns, frame.rows - 4))
+  map_rows = frame.rows - rows_above_map - rows_below_map
+  var picture = Frame.new((map.columns, map_rows))
   map.draw(edit picture, game)
-  frame.put_frame(0, 1, picture)
+  frame.put_frame(0, rows_above_map, picture)
 
   // The panel is a row taller, since the bars under the map leave room beside them.
-  var side = paint.blank_frame(panel.columns, frame.rows - 3)
+  var side = paint.blank_frame(panel.columns, map_rows + 1)
   panel.draw(edit side, game, par_years)
-  frame.put_frame(map.columns + 2, 1, side)
+  frame.put_frame(map.columns + 2, rows_above_map, side)
 
-  draw_water(edit frame, game, frame.rows - 3)
+  draw_water(edit frame, game, rows_above_map + map_rows)
 }
 
 fn draw_heading(edit frame: Frame, game: Game) {

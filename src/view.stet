@@ -13,7 +13,7 @@ const ending_time = 2s
 
 // The screens are laid out for this size. A taller terminal shows more of the valley.
 const page_columns = 80
-const min_rows = 24
+const min_rows = play_screen.min_rows
 
 // This runs again after every key or timer, so it changes the state only inside a handler.
 pub fn show(edit app: App) {
