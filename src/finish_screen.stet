@@ -14,11 +14,10 @@ const lake_columns = 6
 const picture_rows = width.ceil_div(2)
 const picture_top = 4
 
-// No two are alike, and neighbors are far apart. They start again after the last.
+// There's one for each age up to the latest ice. No two are alike, and neighbors are far apart.
 const age_colors = [
   0xfff0b0, 0xffb030, 0xf06088, 0xc078f0, 0x70d8ff, 0x58d858, 0x6070ff, 0xe0a0a0, 0xd030b0,
-  0xffd0ff, 0x10c0b0, 0xd0ff20, 0x908090, 0x20ffd0, 0xff20ff, 0x10a000, 0xb0d0a0, 0xb030ff,
-  0x40a0e0, 0xb09010,
+  0xffd0ff, 0x10c0b0, 0xd0ff20, 0x908090, 0x20ffd0, 0xff20ff,
 ].map(hex => paint.rgb(u32(hex)))
 
 pub fn draw(edit frame: Frame, game: Game, outcome: Outcome, dealt: Deal) {
@@ -98,8 +97,6 @@ fn draw_loss(edit frame: Frame, game: Game, cause: Str) {
   )
 }
 
-fn age_color(age: Size) -> Rgb { age_colors[age % age_colors.size] }
-
 fn row_under(game: Game, x: Size) -> Size { x * game.valley.rows() / valley_columns }
 
 // The first column of the picture that shows this row. Every row has one.
@@ -111,7 +108,7 @@ fn column_over(game: Game, row: Size) -> Size {
 }
 
 fn draw_picture(edit frame: Frame, game: Game) {
-  carved = Map.of(game.falls, fall => (fall.block, age_color(fall.year / years_per_age)))
+  carved = Map.of(game.falls, fall => (fall.block, age_colors[fall.year / years_per_age]))
   for y in 0..picture_rows {
     for x in 0..valley_columns {
       // The grid's width is odd, so its last column is drawn twice.
@@ -149,7 +146,7 @@ fn cell(game: Game, carved: Map<Spot, Rgb>, upper: Spot, lower: Spot) -> (Str, R
 }
 
 fn gorge_color(game: Game, carved: Map<Spot, Rgb>, spot: Spot) -> Rgb? {
-  if game.cliff.caps[spot] is :mouth { age_color(0) } else { carved.get(spot) }
+  if game.cliff.caps[spot] is :mouth { age_colors[0] } else { carved.get(spot) }
 }
 
 fn land_color(game: Game, spot: Spot) -> Rgb {
@@ -170,7 +167,7 @@ fn draw_ages(edit frame: Frame, game: Game, y: Int) {
     if x < free_from { continue }
 
     label = "{age + 1}"
-    frame.put(x, y, label, bold(age_color(age)))
+    frame.put(x, y, label, bold(age_colors[age]))
     free_from = x + label.size + 1
   }
 }

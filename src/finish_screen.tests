@@ -166,7 +166,7 @@ fn plain_color(game: Game, spot: Spot) -> Rgb? {
   if game.cliff.caps[spot] is :standing { return none }
 
   year = game.falls.first_where(fall => fall.block == spot)?.year else 0
-  age_colors[year / 1000 % 20]
+  age_colors[year / 1000]
 }
 
 test "the picture is the gorge that was carved, in the colors of its ages" {
@@ -210,15 +210,17 @@ test "each age's number has its color, and is under the furthest row that fell i
     x = ("{line} ".find_bytes(" {label} ") else panic("it's in the line")) + 1
     rows = game.falls.filter(fall => fall.year / 1000 == age).map(fall => fall.block / 23)
     expect rows.max() == (x - picture_x) * game.valley.rows() / 72
-    expect cells_of(frame)[ages_y][x].1 == bold(age_colors[age % 20])
+    expect cells_of(frame)[ages_y][x].1 == bold(age_colors[age])
   }
 }
 
-test "the first 20 ages have a color each, and neighbors are far apart" {
-  age = each(0..20)
-  expect color_distance(age_color(age), age_color(age + 1)) >= 110
-  for earlier in 0..age {
-    expect color_distance(age_color(age), age_color(earlier)) >= 60
+test "each age that a game can reach has its own color, and neighbors are far apart" {
+  last_age = each(River.all).ice_year / 1000
+  for age in 1..=last_age {
+    expect color_distance(age_colors[age], age_colors[age - 1]) >= 110
+    for earlier in 0..age {
+      expect color_distance(age_colors[age], age_colors[earlier]) >= 60
+    }
   }
 }
 
