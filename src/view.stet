@@ -86,12 +86,32 @@ fn draw(edit frame: Frame, app: App) {
     :finished(outcome) => finish_screen.draw(edit page, app.game, outcome, app.deal)
   }
 
-  draw_keys(edit page, keys_in(app.phase))
+  draw_bottom_line(edit page, app.phase)
 
   frame.put_frame(0, 0, paint.blank_frame(frame.columns, frame.rows))
   frame.put_frame((frame.columns - page_columns) / 2, 0, page)
 }
 
+fn draw_bottom_line(edit frame: Frame, phase: Phase) {
+  frame.put(0, frame.rows - 1, " ", ink(paint.slate))
+  if banner_in(phase) is some(banner) { frame.append("{banner}  ", bold(paint.chalk)) }
+  for (key, action) in keys_in(phase) {
+    frame.append(key, bold(paint.chalk))
+    frame.append(" {action}   ", ink(paint.slate))
+  }
+}
+
+fn banner_in(phase: Phase) -> Str? {
+  match phase {
+    :paused => "Paused."
+    :ending(:reached_lake) => "The lake breaks through!"
+    :ending(:lost_village(_)) => "A village has fallen!"
+    :ending(:lost_to_ice) => "The ice has come back!"
+    :title | :playing | :finished(_) => none
+  }
+}
+
+// The keys to offer, each with what it does.
 fn keys_in(phase: Phase) -> List<(Str, Str)> {
   match phase {
     :title => [
@@ -107,23 +127,13 @@ fn keys_in(phase: Phase) -> List<(Str, Str)> {
       ("space", "pause or quit"),
     ]
     :paused => [
-      ("Paused.  space", "go on"),
+      ("space", "go on"),
       ("r", "restart"),
       ("n", "next valley"),
       ("m", "menu"),
       ("q", "quit"),
     ]
-    :ending(:reached_lake) => [("The lake breaks through!", "")]
-    :ending(:lost_village(_)) => [("A village has fallen!", "")]
-    :ending(:lost_to_ice) => [("The ice has come back!", "")]
+    :ending(_) => []
     :finished(_) => [("r", "try again"), ("n", "next valley"), ("m", "menu"), ("q", "quit")]
-  }
-}
-
-fn draw_keys(edit frame: Frame, keys: [(Str, Str)]) {
-  frame.put(0, frame.rows - 1, " ", ink(paint.slate))
-  for (key, action) in keys {
-    frame.append(key, bold(paint.chalk))
-    frame.append(" {action}   ", ink(paint.slate))
   }
 }
