@@ -21,7 +21,7 @@ test "a valley that wins itself isn't dealt" {
   expect try_out(easy) is none
 }
 
-test "the sluice leaves par as it was, and makes the expert quicker" {
+test "in valley 1 of each river, dodging beats par, and the sluice makes the expert quicker still" {
   set_time_limit(120s)
   (river, par, without_sluice, expert) = each(
     (River.beck, 7400, 6755, 5730),
@@ -34,7 +34,7 @@ test "the sluice leaves par as it was, and makes the expert quicker" {
   expect dealt.expert_years == expert and expert < without_sluice
 }
 
-test "a valley whose par is later than the ice is dealt with the times that it had" {
+test "a valley whose par is later than the ice is still dealt, with that par" {
   set_time_limit(120s)
   (river, number, par, expert) =
     each((River.water, u32(664), 12_550, 9195), (River.torrent, u32(34), 14_770, 11_935))
@@ -43,7 +43,7 @@ test "a valley whose par is later than the ice is dealt with the times that it h
   expect dealt.valley.number == number and dealt.par_years == par and dealt.expert_years == expert
 }
 
-test "a valley that only the wary pilot wins in time is dealt with the times that it had" {
+test "a valley that only the wary pilot wins in time is dealt, with no expert's time" {
   set_time_limit(120s)
   (number, par) = each((u32(1134), 14_840), (u32(1389), 14_520))
   dealt = Deal.new(:torrent, number)
@@ -53,13 +53,15 @@ test "a valley that only the wary pilot wins in time is dealt with the times tha
 
 test "a valley that no pilot wins before the ice isn't dealt" {
   set_time_limit(120s)
-  slow = with_hard_rock(Valley.new(:water, 1))
+  (slow, ice_year) =
+    each((Valley.new(:torrent, 119_723), 14_500), (with_hard_rock(Valley.new(:water, 1)), 12_500))
+
   expect years_to_win(:idle, slow) is none and years_to_win(:steady, slow) is not none
-  expect Pilot.all.filter_map(pilot => years_to_win(pilot, slow)).all(years => years > 12_500)
+  expect Pilot.all.filter_map(pilot => years_to_win(pilot, slow)).all(years => years > ice_year)
   expect try_out(slow) is none
 }
 
-test "the expert keeps its old time in a valley where the sluice doesn't help" {
+test "the expert does without the sluice in a valley where it doesn't help" {
   set_time_limit(120s)
   dealt = Deal.new(:torrent, 4)
   expect years_to_win(:thrifty, dealt.valley) is some(years) and years > 11_335

@@ -4,7 +4,8 @@ pub fn with_remote_villages(valley: Valley) -> Valley {
   Valley { ..valley, villages: valley.villages.map(village => Village { ..village, homes }) }
 }
 
-// Nor is one known that's too slow for every pilot, so this makes one, by hardening the shale.
+// Few real valleys are too slow for every pilot, as The Old Thunder 119723 is. This makes another,
+// by hardening the shale.
 pub fn with_hard_rock(valley: Valley) -> Valley {
   Valley {
     ..valley,
