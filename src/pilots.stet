@@ -22,8 +22,8 @@ pub type Key = swing(Direction) | pull(Lever)
 const turns_between_keys = 3
 const rows_of_foresight = 3
 
-// A ledge's cost is in rows: one that's a row further upstream is worth a cost of 1. These are for
-// each column that it's off course, and each that the current has to swing to reach it.
+// A pilot makes for the ledge that costs least. Each row upstream takes 1 off a ledge's cost. These
+// are added for each column that it's off course, and each that the current has to swing to it.
 const off_course_cost = 2.0
 const swing_cost = 0.1
 
@@ -48,7 +48,6 @@ fn Pilot.next_pull(self, game: Game) -> Lever? {
   }
 }
 
-// Swings toward the ledge that costs least.
 pub fn Pilot.next_swing(self, game: Game) -> Direction? {
   claim never panics
   claim if self is :idle { result is none }
