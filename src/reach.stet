@@ -56,7 +56,5 @@ pub proof fn far_blocks_keep_standing(before: Cliff, after: Cliff, streams: [Str
   // Both kinds of block have a prop that's too far from every ledge to be worn.
   prove every prop in 0..before.caps.size {
     if not can_wear(before, prop) { after.rock[prop] >= before.rock[prop] }
-  } by {
-    prove every stream in streams { distance(prop, stream.ledge) > before.limit }
   }
 }
